@@ -1,0 +1,23 @@
+// These tests break each rule in `State.rules` on purpose. The routes never do, so nothing else
+// would notice if a rule were weakened or removed.
+
+const staff_role = 0
+
+// Returns whether the rules let someone with this role make the edit.
+fn is_allowed(role: Int, make_edit: fn(edit State)) -> Bool {
+  before = State {}
+  var after = copy before, tx = saved_state.fake_tx("ann", Moment.epoch(), role: role)
+  make_edit(edit after)
+  saved_state.run_rules(before, after, edit tx)
+  tx.broken_rule is none
+}
+
+fn add_fields(edit state: State, count: Int) {
+  for i in 0..count { state.fields.put("field{i}", Field {}) }
+}
+
+test "only the owner changes fields, up to their quota" {
+  expect not is_allowed(staff_role, state => add_fields(edit state, 1))
+  expect is_allowed(access.owner_role, state => add_fields(edit state, 30))
+  expect not is_allowed(access.owner_role, state => add_fields(edit state, 31))
+}
