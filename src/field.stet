@@ -1,4 +1,5 @@
 // The fields that describe wines, and the values that they take.
+import error
 import json { Json }
 import ./label { Label }
 
@@ -36,3 +37,68 @@ pub fn Field.flaw(self, name: Str) -> Flaw? {
 }
 
 pub type Flaw = built_in | size_is_text | numbers_have_no_order | no_choices | repeated_value
+
+pub fn Field.accepts(self, value: Value) -> Bool {
+  match @kind {
+    :number => value is :number(_)
+    :text => value is :text(_)
+    :choice => value is :text(choice) and @order.has(choice)
+  }
+}
+
+// The values of the owner's fields, by the field's name.
+pub type Details = Map<Text, Value>
+
+// Details in a request, where a null takes one away.
+pub type SentDetails = Map<Text, Value?>
+
+pub fn as_sent(details: Details) -> SentDetails {
+  Map.of_pairs(details.map((name, value) => (name, some(value))))
+}
+
+// Every wine or bottle has these, and keeps them outside its details.
+pub fn is_built_in(name: Str) -> Bool { name is "name" | "vintage" | "size" }
+
+// All of a cellar's fields, including the built-in ones.
+pub data Schema { fields: Map<Text, Field> }
+pub Schema is Json
+
+pub fn Schema.new(defined: [(Text, Field)]) -> Schema {
+  built_in: List<(Text, Field)> = [
+    ("name", Field {}),
+    ("vintage", Field { kind: :number }),
+    ("size", Field {}),
+  ]
+  var fields = Map.of_pairs(built_in)
+  for (name, definition) in defined { fields[name] = definition }
+  Schema { fields }
+}
+
+// Fails with 400 unless each detail is one of the owner's fields, and has a value that it takes.
+pub fn Schema.checked_details(self, sent: SentDetails) -> Details {
+  var details: Details = Map()
+  for name, sent_value in sent {
+    if is_built_in(name) { fail unknown("details.{name}") }
+    definition = @fields.get(name) else fail unknown("details.{name}")
+    value = sent_value else continue
+    if not definition.accepts(value) { fail bad_value("details.{name}") }
+    details[name] = value
+  }
+
+  details
+}
+
+// These are given the place in the request that's wrong.
+pub fn unknown(place: Str) -> error.Error {
+  error.with_field(
+    error.bad_request("isn't a field that the owner has defined", code: "unknown_field"),
+    place,
+  )
+}
+
+pub fn bad_value(place: Str) -> error.Error {
+  error.with_field(
+    error.bad_request("isn't a value that the field takes", code: "bad_value"),
+    place,
+  )
+}

@@ -7,6 +7,8 @@ const max_bytes = 200
 // that look the same is one region.
 pub type Label { pub readonly words: Text }
 
+pub Label is Equal
+
 pub Label is Shown {
   fn text(self) -> Text { @words }
 }

@@ -12,11 +12,13 @@ import server/saved_state
 import ./access
 import ./routes/accounts
 import ./routes/fields
+import ./routes/wines
 import ./state { database }
 
 fn add_routes(edit router: http.Router<Text>) {
   accounts.add_routes(edit router)
   fields.add_routes(edit router)
+  wines.add_routes(edit router)
   router.health("/healthz", () => true)
 }
 

@@ -68,3 +68,74 @@ test "a new password replaces the one that the owner chose" {
       == 200
   })
 }
+
+// Logs the owner in, and defines the fields that the other tests use.
+fn open_cellar() -> TestClient {
+  owner = log_in("owner")
+  for (name, body) in [
+    ("region", `{"order":["Champagne","Loire","Bourgogne"]}`),
+    ("colour", `{"kind":"choice","order":["Blanc","Rouge"]}`),
+    ("producer", `{}`),
+    ("alcohol", `{"kind":"number","suffix":" % vol."}`),
+    ("size", `{"order":["Demie","75 cl","Magnum"]}`),
+  ] {
+    expect owner.put("/fields/{name}", body).status() == 200
+  }
+
+  owner
+}
+
+fn create(client: TestClient, path: Str, body: Str) -> Text {
+  reply = client.post(path, body)
+  expect reply.status() == 201
+  reply.text_at("id")
+}
+
+const chablis =
+  `{"name":"Chablis","details":{"region":"Bourgogne","colour":"Blanc","producer":"Droin"}}`
+
+test "staff add, change and remove a wine" {
+  with_server(() => {
+    ann = hire(open_cellar(), "ann")
+    id = create(ann, "/wines", chablis)
+    expect ann.post("/wines", chablis).text_at("error") == "duplicate"
+
+    expect ann.patch("/wines/{id}", `{"details":{"producer":null,"alcohol":12.5}}`).status() == 200
+    expect ann.get("/wines").json_at("wines.0.details")
+      == `{"region":"Bourgogne","colour":"Blanc","alcohol":12.500}`
+
+    expect ann.delete("/wines/{id}").status() == 204
+    expect ann.get("/wines/{id}").status() == 404
+  })
+}
+
+test "a wine's details have to fit the owner's fields" {
+  with_server(() => {
+    owner = open_cellar()
+    for (details, code) in [
+      (`{"grape":"Gamay"}`, "unknown_field"),
+      (`{"vintage":2020}`, "unknown_field"),
+      (`{"colour":"Bleu"}`, "bad_value"),
+      (`{"alcohol":"13"}`, "bad_value"),
+      (`{"region":21}`, "bad_value"),
+    ] {
+      reply = owner.post("/wines", `{"name":"Morgon","details":` + details + "}")
+      expect reply.status() == 400 and reply.text_at("error") == code
+    }
+  })
+}
+
+test "a field can't be changed or removed from under its values" {
+  with_server(() => {
+    owner = open_cellar()
+    _ = create(owner, "/wines", chablis)
+    expect owner.put("/fields/colour", `{"kind":"choice","order":["Rouge"]}`).status() == 409
+    expect owner.put("/fields/region", `{"kind":"number"}`).status() == 409
+    expect owner.delete("/fields/region").status() == 409
+    expect owner.delete("/fields/size").status() == 400
+
+    expect owner.put("/fields/region", `{"order":["Jura"]}`).status() == 200
+    expect owner.delete("/fields/alcohol").status() == 204
+    expect not owner.get("/fields").contains("alcohol")
+  })
+}

@@ -1,5 +1,6 @@
 // These tests break each rule in `State.rules` on purpose. The routes never do, so nothing else
 // would notice if a rule were weakened or removed.
+import ./label
 
 const staff_role = 0
 
@@ -20,4 +21,14 @@ test "only the owner changes fields, up to their quota" {
   expect not is_allowed(staff_role, state => add_fields(edit state, 1))
   expect is_allowed(access.owner_role, state => add_fields(edit state, 30))
   expect not is_allowed(access.owner_role, state => add_fields(edit state, 31))
+}
+
+fn add_wines(edit state: State, count: Int) {
+  wine = Wine { name: label.Label("Chablis"), details: Map() }
+  for i in 0..count { state.wines.put("wine{i}", wine) }
+}
+
+test "a cellar has at most 20,000 wines" {
+  expect is_allowed(staff_role, state => add_wines(edit state, 20_000))
+  expect not is_allowed(staff_role, state => add_wines(edit state, 20_001))
 }

@@ -2,20 +2,55 @@
 import error
 import server/http { Request, Response }
 import server/verbs { Verbs }
-import /src/access { Owner }
-import /src/field { Field, Name }
-import /src/state { database }
+import /src/access { Owner, Worker }
+import /src/field { Field, Name, Schema, Value }
+import /src/state { database, State }
 
 pub fn add_routes(edit router: http.Router<Text>) {
+  router.read("GET /fields", list)
+
   // allow(mass-assignment): the owner decides every part of a field.
   router.write("PUT /fields/:name", define)
+  router.write("DELETE /fields/:name", delete)
 }
+
+fn list(_: Worker, request: Request) -> Schema { database.read(request, state => state.schema()) }
 
 fn define(caller: Owner, request: Request, name: Name, new: Field) -> Response {
   if new.flaw(name) is some(flaw) { fail error.bad_request(code: "{flaw}") }
 
   database.write(request, caller, (state, _) => {
+    if any_stored(state, name, value => not new.accepts(value)) {
+      fail error.conflict(
+        "The cellar has a value that the field would no longer take.",
+        code: "in_use",
+      )
+    }
+
     state.fields.put(name, new)
     http.json_of(200, new)
   })
+}
+
+fn delete(caller: Owner, request: Request, name: Name) -> Response {
+  if field.is_built_in(name) { fail error.bad_request(code: "built_in") }
+
+  database.write(request, caller, (state, _) => {
+    if not state.fields.has(name) { fail error.not_found() }
+    if any_stored(state, name, _ => true) {
+      fail error.conflict("The cellar has values for this field.", code: "in_use")
+    }
+
+    state.fields.remove(name)
+    http.empty(204)
+  })
+}
+
+// Whether the cellar has a value for the field `name` that passes the test.
+fn any_stored(state: State, name: Str, passes: fn(Value) -> Bool) -> Bool {
+  for row in state.wines.all() {
+    if row.value().details.get(name) is some(value) and passes(value) { return true }
+  }
+
+  false
 }
