@@ -74,6 +74,11 @@ pub fn Schema.new(defined: [(Text, Field)]) -> Schema {
   Schema { fields }
 }
 
+// For a field that's known to exist.
+pub fn Schema.field(self, name: Str) -> read Field {
+  @fields.get(name) else panic("a field that's in use can't be removed")
+}
+
 // Fails with 400 unless each detail is one of the owner's fields, and has a value that it takes.
 pub fn Schema.checked_details(self, sent: SentDetails) -> Details {
   var details: Details = Map()

@@ -13,12 +13,14 @@ import ./access
 import ./routes/accounts
 import ./routes/fields
 import ./routes/wines
+import ./routes/bottles
 import ./state { database }
 
 fn add_routes(edit router: http.Router<Text>) {
   accounts.add_routes(edit router)
   fields.add_routes(edit router)
   wines.add_routes(edit router)
+  bottles.add_routes(edit router)
   router.health("/healthz", () => true)
 }
 

@@ -1,6 +1,7 @@
 // These tests run the real server on a simulated network, disk and clock.
 import json
-import server/scenarios { TestClient, anonymous, as_user }
+import tasks
+import server/scenarios { TestClient, anonymous, as_user, kill, start }
 
 with scenarios
 
@@ -137,5 +138,108 @@ test "a field can't be changed or removed from under its values" {
     expect owner.put("/fields/region", `{"order":["Jura"]}`).status() == 200
     expect owner.delete("/fields/alcohol").status() == 204
     expect not owner.get("/fields").contains("alcohol")
+  })
+}
+
+fn add_chablis(client: TestClient, stock: Int) -> Text {
+  wine = create(client, "/wines", chablis)
+  prices = json.object().put("restaurant", 18).put("private", 29)
+  body = json.object()
+    .put("vintage", 2022)
+    .put("size", "75 cl")
+    .put("stock", stock)
+    .object("prices", prices)
+  create(client, "/wines/{wine}/bottles", body.finish())
+}
+
+test "staff change one price and leave the rest, and that survives a crash" {
+  with_server(() => {
+    ann = hire(open_cellar(), "ann")
+    id = add_chablis(ann, 12)
+    expect ann.patch("/bottles/{id}", `{"prices":{"shop":21.5,"private":null}}`).status() == 200
+
+    kill()
+    start([])
+    bottle = ann.get("/bottles/{id}")
+    expect bottle.json_at("prices") == `{"restaurant":18.00,"shop":21.50}`
+    expect bottle.int_at("stock") == 12
+  })
+}
+
+test "a price, a count or a year that's out of range is refused" {
+  with_server(() => {
+    owner = open_cellar()
+    id = add_chablis(owner, 12)
+    for body in [
+      `{"prices":{"shop":0}}`,
+      `{"prices":{"shop":9.999}}`,
+      `{"prices":{"shop":1000000.01}}`,
+      `{"prices":{"friend":5}}`,
+      `{"stock":-1}`,
+      `{"vintage":22}`,
+      `{"details":{"colour":"Bleu"}}`,
+    ] {
+      expect owner.patch("/bottles/{id}", body).status() == 400
+    }
+
+    for change in [-13, 999_989, Int.max_value(), Int.min_value()] {
+      expect owner.post("/bottles/{id}/stock", json.object().put("change", change).finish())
+          .status()
+        == 409
+    }
+  })
+}
+
+test "a bottle can't be entered twice, or lose its wine or its size" {
+  with_server(() => {
+    owner = open_cellar()
+    id = add_chablis(owner, 12)
+    wine = owner.get("/bottles/{id}").text_at("wine_id")
+    expect owner.post("/wines/{wine}/bottles", `{"vintage":2022,"size":"75  cl"}`).status() == 409
+    expect owner.get("/wines/{wine}/bottles").int_at("bottles.size") == 1
+    expect owner.delete("/wines/{wine}").status() == 409
+
+    only_magnums = `{"kind":"choice","order":["Magnum"]}`
+    expect owner.put("/fields/size", only_magnums).status() == 409
+    expect owner.delete("/bottles/{id}").status() == 204
+    expect owner.put("/fields/size", only_magnums).status() == 200
+    expect owner.post("/wines/{wine}/bottles", `{"size":"75 cl"}`).text_at("field") == "size"
+    expect owner.delete("/wines/{wine}").status() == 204
+  })
+}
+
+test "when two people sell the last case while a third changes its price, one sale and the price are kept" {
+  with_server(() => {
+    owner = open_cellar()
+    sellers = [hire(owner, "ann"), hire(owner, "bo")]
+    id = add_chablis(owner, 7)
+    statuses = simulate(only: [], () => tasks.map_index(3, i => {
+      if i == 2 {
+        return owner.patch("/bottles/{id}", `{"prices":{"shop":20}}`).status()
+      }
+
+      sellers[i].post("/bottles/{id}/stock", `{"change":-6}`).status()
+    }))
+
+    expect statuses.sorted() == [200, 200, 409]
+    bottle = owner.get("/bottles/{id}")
+    expect bottle.int_at("stock") == 1 and bottle.json_at("prices.shop") == "20.00"
+  })
+}
+
+fn sell_one(client: TestClient, id: Str, sale: Int) -> scenarios.Reply {
+  client.with_header("idempotency-key", "sale-{sale}").post("/bottles/{id}/stock", `{"change":-1}`)
+}
+
+test "whatever fails, an acknowledged sale is kept and a retry doesn't count it twice" {
+  with_server(() => {
+    owner = open_cellar()
+    id = add_chablis(owner, 12)
+    replies = simulate(() => tasks.map_index(3, sale => sell_one(owner, id, sale)))
+    acknowledged = replies.count(reply => reply.end is :status(200))
+    expect owner.get("/bottles/{id}").int_at("stock") <= 12 - acknowledged
+
+    for sale in 0..3 { expect sell_one(owner, id, sale).status() == 200 }
+    expect owner.get("/bottles/{id}").int_at("stock") == 9
   })
 }

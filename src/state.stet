@@ -3,7 +3,7 @@
 import server/saved_state { Tx }
 import server/store
 import ./access
-import ./cellar { Wine }
+import ./cellar { Bottle, Wine }
 import ./field { Field, Schema }
 
 pub data WineIndexes { name: store.Index<Text> }
@@ -12,10 +12,22 @@ pub WineIndexes is store.Indexes<Text, Wine> {
   fn add_keys(edit self, _id: Text, wine: Wine) { @name.add(wine.name.words) }
 }
 
-// Fields are kept by name, and wines by id.
+pub data BottleIndexes { wine: store.Index<Text>, bottling: store.Index<(Text, Int, Text)> }
+
+pub BottleIndexes is store.Indexes<Text, Bottle> {
+  fn add_keys(edit self, _id: Text, bottle: Bottle) {
+    @wine.add(bottle.wine_id)
+
+    // No year is 0, so that stands for no vintage.
+    @bottling.add_unique((bottle.wine_id, bottle.vintage else 0, bottle.size.words))
+  }
+}
+
+// Fields are kept by name, and wines and bottles by id.
 pub type State {
   pub fields: store.Table<Text, Field> = store.Table(),
   pub wines: store.Table<Text, Wine, store.InMemory, WineIndexes> = store.Table(),
+  pub bottles: store.Table<Text, Bottle, store.InMemory, BottleIndexes> = store.Table(),
 }
 
 pub State is store.Tables
@@ -30,10 +42,17 @@ pub State is saved_state.Stored {
   // This runs after every change, whichever route made it. If a rule is broken, nothing is saved.
   fn rules(before: State, after: State, edit tx: Tx) {
     // A new table won't compile until it's listed here.
-    State { fields, wines } = after
+    State { fields, wines, bottles } = after
 
     same_fields = fields.all_changes(before.fields, (_, _, _) => false)
     tx.guard_rule("only the owner changes fields", tx.role >= access.owner_role or same_fields)
+
+    has_wine = bottles.all_new_values(before.bottles, bottle => bottle.wine_id, id => wines.has(id))
+      and wines.all_changes(
+        before.wines,
+        (id, _, _) => wines.has(id) or bottles.count_by(it => it.wine, id) == 0,
+      )
+    tx.guard_rule("every bottle is of a wine in the cellar", has_wine)
 
     // A request may go over a quota, and then gets 409 with the message.
     tx.guard_rule("field quota", fields.size() <= 30, message: "A cellar has at most 30 fields.")
@@ -41,6 +60,11 @@ pub State is saved_state.Stored {
       "wine quota",
       wines.size() <= 20_000,
       message: "A cellar has at most 20,000 wines.",
+    )
+    tx.guard_rule(
+      "bottle quota",
+      bottles.size() <= 20_000,
+      message: "A cellar has at most 20,000 kinds of bottle.",
     )
   }
 }

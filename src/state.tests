@@ -32,3 +32,31 @@ test "a cellar has at most 20,000 wines" {
   expect is_allowed(staff_role, state => add_wines(edit state, 20_000))
   expect not is_allowed(staff_role, state => add_wines(edit state, 20_001))
 }
+
+fn add_bottles(edit state: State, count: Int) {
+  add_wines(edit state, 1)
+  for i in 0..count {
+    bottle = Bottle {
+      wine_id: "wine0",
+      vintage: none,
+      size: label.Label("{i} cl"),
+      details: Map(),
+      stock: 0,
+      prices: cellar.Prices {},
+    }
+
+    state.bottles.put("bottle{i}", bottle)
+  }
+}
+
+test "a cellar has at most 20,000 kinds of bottle" {
+  expect is_allowed(staff_role, state => add_bottles(edit state, 20_000))
+  expect not is_allowed(staff_role, state => add_bottles(edit state, 20_001))
+}
+
+test "every bottle is of a wine in the cellar" {
+  expect not is_allowed(staff_role, state => {
+    add_bottles(edit state, 1)
+    state.wines.remove("wine0")
+  })
+}

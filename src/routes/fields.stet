@@ -52,5 +52,11 @@ fn any_stored(state: State, name: Str, passes: fn(Value) -> Bool) -> Bool {
     if row.value().details.get(name) is some(value) and passes(value) { return true }
   }
 
+  for row in state.bottles.all() {
+    bottle = row.value()
+    if name == "size" and passes(:text(bottle.size)) { return true }
+    if bottle.details.get(name) is some(value) and passes(value) { return true }
+  }
+
   false
 }

@@ -71,6 +71,10 @@ fn save(edit state: State, id: Str, form: WineForm) -> WineView {
 fn delete(caller: Worker, request: Request, id: Str) -> Response {
   database.write(request, caller, (state, _) => {
     if not state.wines.has(id) { fail error.not_found() }
+    if state.bottles.count_by(it => it.wine, id) > 0 {
+      fail error.conflict("Remove the wine's bottles first.", code: "in_use")
+    }
+
     state.wines.remove(id)
     http.empty(204)
   })
