@@ -14,6 +14,9 @@ pub type Number = Decimal(3)
 pub type Value = number(Number) | text(Label)
 pub Value is Json { tag = :untagged }
 
+// The vintage of a bottle that has none: "non millésimé".
+pub const no_vintage = Value.text(Label("NM"))
+
 // A `choice` takes only the values in its field's order.
 pub type Kind = text | choice | number
 

@@ -14,6 +14,7 @@ import ./routes/accounts
 import ./routes/fields
 import ./routes/wines
 import ./routes/bottles
+import ./routes/templates
 import ./state { database }
 
 fn add_routes(edit router: http.Router<Text>) {
@@ -21,6 +22,7 @@ fn add_routes(edit router: http.Router<Text>) {
   fields.add_routes(edit router)
   wines.add_routes(edit router)
   bottles.add_routes(edit router)
+  templates.add_routes(edit router)
   router.health("/healthz", () => true)
 }
 

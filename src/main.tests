@@ -243,3 +243,54 @@ test "whatever fails, an acknowledged sale is kept and a retry doesn't count it 
     expect owner.get("/bottles/{id}").int_at("stock") == 9
   })
 }
+
+// A restaurants' template, with more members of its JSON.
+fn template_with(more: Str) -> Text { `{"title":"Tarif","customer":"restaurant",` + more + "}" }
+
+test "the owner keeps templates, which staff can only read" {
+  with_server(() => {
+    owner = open_cellar()
+    ann = hire(owner, "ann")
+    body = template_with(`"group_by":["region"],"filters":{"vintage":{"any_of":[2022,"NM"]}}`)
+    expect ann.put("/templates/chr", body).status() == 403
+    expect owner.put("/templates/chr", body).status() == 200
+    expect ann.get("/templates").text_at("templates.chr.group_by.0") == "region"
+    expect ann.delete("/templates/chr").status() == 403
+    expect owner.delete("/templates/chr").status() == 204
+    expect ann.get("/templates/chr").status() == 404
+  })
+}
+
+test "a template has to fit the fields and its page" {
+  with_server(() => {
+    owner = open_cellar()
+    for (body, place) in [
+      (template_with(`"group_by":["grape"]`), "group_by[0]"),
+      (template_with(`"group_by":["region"],"describe":["size","region"]`), "describe[1]"),
+      (template_with(`"index_by":["name","name"]`), "index_by[1]"),
+      (template_with(`"filters":{"colour":{"none_of":["blanc"]}}`), "filters.colour"),
+      (template_with(`"filters":{"region":{"min":1}}`), "filters.region"),
+      (template_with(`"filters":{"vintage":{"min":2020,"max":2010}}`), "filters.vintage"),
+      (template_with(`"page":{"lines":5}`), "page.lines"),
+      (template_with(`"page":{"width":40}`).replace("Tarif", "é".repeat(31)), "title"),
+    ] {
+      reply = owner.put("/templates/chr", body)
+      expect reply.status() == 400 and reply.text_at("field") == place
+    }
+  })
+}
+
+test "a field can't be changed or removed from under a template" {
+  with_server(() => {
+    owner = open_cellar()
+    body = template_with(
+      `"group_by":["region"],"describe":["alcohol"],"index_by":["producer"],`
+        + `"filters":{"colour":{"any_of":["Blanc"]}}`
+    )
+    expect owner.put("/templates/chr", body).status() == 200
+    expect owner.put("/fields/colour", `{"kind":"choice","order":["Rouge"]}`).status() == 409
+    for name in ["region", "alcohol", "producer", "colour"] {
+      expect owner.delete("/fields/{name}").status() == 409
+    }
+  })
+}

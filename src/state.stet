@@ -5,6 +5,7 @@ import server/store
 import ./access
 import ./cellar { Bottle, Wine }
 import ./field { Field, Schema }
+import ./template { Template }
 
 pub data WineIndexes { name: store.Index<Text> }
 
@@ -23,9 +24,10 @@ pub BottleIndexes is store.Indexes<Text, Bottle> {
   }
 }
 
-// Fields are kept by name, and wines and bottles by id.
+// Fields and templates are kept by name, and wines and bottles by id.
 pub type State {
   pub fields: store.Table<Text, Field> = store.Table(),
+  pub templates: store.Table<Text, Template> = store.Table(),
   pub wines: store.Table<Text, Wine, store.InMemory, WineIndexes> = store.Table(),
   pub bottles: store.Table<Text, Bottle, store.InMemory, BottleIndexes> = store.Table(),
 }
@@ -42,10 +44,14 @@ pub State is saved_state.Stored {
   // This runs after every change, whichever route made it. If a rule is broken, nothing is saved.
   fn rules(before: State, after: State, edit tx: Tx) {
     // A new table won't compile until it's listed here.
-    State { fields, wines, bottles } = after
+    State { fields, templates, wines, bottles } = after
 
-    same_fields = fields.all_changes(before.fields, (_, _, _) => false)
-    tx.guard_rule("only the owner changes fields", tx.role >= access.owner_role or same_fields)
+    same_layout = fields.all_changes(before.fields, (_, _, _) => false)
+      and templates.all_changes(before.templates, (_, _, _) => false)
+    tx.guard_rule(
+      "only the owner changes fields and templates",
+      tx.role >= access.owner_role or same_layout,
+    )
 
     has_wine = bottles.all_new_values(before.bottles, bottle => bottle.wine_id, id => wines.has(id))
       and wines.all_changes(
@@ -56,6 +62,11 @@ pub State is saved_state.Stored {
 
     // A request may go over a quota, and then gets 409 with the message.
     tx.guard_rule("field quota", fields.size() <= 30, message: "A cellar has at most 30 fields.")
+    tx.guard_rule(
+      "template quota",
+      templates.size() <= 100,
+      message: "A cellar has at most 100 templates.",
+    )
     tx.guard_rule(
       "wine quota",
       wines.size() <= 20_000,

@@ -60,3 +60,15 @@ test "every bottle is of a wine in the cellar" {
     state.wines.remove("wine0")
   })
 }
+
+fn add_templates(edit state: State, count: Int) {
+  for i in 0..count {
+    state.templates.put("list{i}", Template { title: label.Label("Tarif"), customer: :shop })
+  }
+}
+
+test "only the owner changes templates, up to their quota" {
+  expect not is_allowed(staff_role, state => add_templates(edit state, 1))
+  expect is_allowed(access.owner_role, state => add_templates(edit state, 100))
+  expect not is_allowed(access.owner_role, state => add_templates(edit state, 101))
+}

@@ -27,6 +27,12 @@ fn define(caller: Owner, request: Request, name: Name, new: Field) -> Response {
       )
     }
 
+    for row in state.templates.all() {
+      if row.value().filters.get(name) is some(filter) and not filter.suits(name, new) {
+        fail error.conflict("A template's filter would no longer suit the field.", code: "in_use")
+      }
+    }
+
     state.fields.put(name, new)
     http.json_of(200, new)
   })
@@ -39,6 +45,10 @@ fn delete(caller: Owner, request: Request, name: Name) -> Response {
     if not state.fields.has(name) { fail error.not_found() }
     if any_stored(state, name, _ => true) {
       fail error.conflict("The cellar has values for this field.", code: "in_use")
+    }
+
+    if state.templates.all().any(row => row.value().uses_field(name)) {
+      fail error.conflict("A template uses this field.", code: "in_use")
     }
 
     state.fields.remove(name)
