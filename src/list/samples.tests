@@ -21,3 +21,13 @@ pub fn item(bottle_id: Str, wine_id: Str, values: Str) -> Item {
     prices: Prices { restaurant: 10 },
   }
 }
+
+pub fn schema() -> field.Schema {
+  field.Schema([
+    ("region", json.decode<field.Field>(`{"order":["Champagne","Loire","Bourgogne"]}`)),
+    ("colour", field.Field {}),
+    ("producer", field.Field {}),
+    ("alcohol", field.Field { kind: :number, suffix: " % vol." }),
+    ("size", json.decode<field.Field>(`{"order":["Demie","75 cl","Magnum"]}`)),
+  ])
+}
