@@ -267,6 +267,7 @@ test "a template has to fit the fields and its page" {
     for (body, place) in [
       (template_with(`"group_by":["grape"]`), "group_by[0]"),
       (template_with(`"group_by":["region"],"describe":["size","region"]`), "describe[1]"),
+      (template_with(`"describe":["name"]`), "describe[0]"),
       (template_with(`"index_by":["name","name"]`), "index_by[1]"),
       (template_with(`"filters":{"colour":{"none_of":["blanc"]}}`), "filters.colour"),
       (template_with(`"filters":{"region":{"min":1}}`), "filters.region"),

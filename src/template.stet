@@ -56,7 +56,7 @@ pub fn Template.validate(self, schema: Schema) {
   }
 
   check_names("group_by", @group_by, [], schema)
-  check_names("describe", @describe, @group_by, schema)
+  check_names("describe", @describe, @group_by + ["name"], schema)
   check_names("index_by", @index_by, [], schema)
 }
 

@@ -1,0 +1,109 @@
+// Groups a list's bottles, and lifts what they share into their headings.
+import /src/field { Name, Value }
+import /src/template { Template }
+import ./selection { Item, Offer }
+
+pub data Detail { name: Text, value: Value }
+
+// A group's value is none if its bottles have no value for the field.
+pub type Subject = group(name: Text, value: Value?) | wine(id: Text, name: Value?)
+
+pub data Heading { subject: Subject, details: List<Detail> }
+
+// A bottle, and the headings that it's beneath, from the outermost down to its wine's.
+pub data Entry { offer: Offer, headings: List<Frozen<Heading>> }
+
+spec fn is_true_of(heading: Heading, item: Item) -> Bool {
+  is_about_item = match heading.subject {
+    :group(name, value) => item.values.get(name) == value
+    :wine(id, name) => item.wine_id == id and item.values.get("name") == name
+  }
+
+  is_about_item and every detail in heading.details { item.values.get(detail.name) == detail.value }
+}
+
+// The offers have to be sorted, or a group would be split in two.
+pub fn entries(offers: [Offer], layout: Template) -> List<Entry> {
+  claim identical(result.map(entry => entry.offer), offers)
+  claim every entry in result {
+    every heading in entry.headings { is_true_of(heading, entry.offer.item) }
+  }
+
+  entries_beneath([], offers, layout)
+}
+
+fn entries_beneath(above: [Frozen<Heading>], offers: [Offer], layout: Template) -> List<Entry> {
+  proved require every offer in offers {
+    every heading in above { is_true_of(heading, offer.item) }
+  }
+
+  claim identical(result.map(entry => entry.offer), offers)
+  claim every entry in result {
+    every heading in entry.headings { is_true_of(heading, entry.offer.item) }
+  }
+
+  depth = above.size
+  if depth > layout.group_by.size { return offers.map(offer => Entry { offer, headings: above }) }
+
+  var found = List<Entry>()
+  groups = offers.chunks_by(offer => subject_at(depth, offer.item, layout))
+  for at, group in groups {
+    invariant identical(found.map(entry => entry.offer), groups[..at].flat_map(done => done))
+
+    subject = subject_at(depth, group[0].item, layout)
+    heading = Heading { subject, details: shared_details(unstated(layout.describe, above), group) }
+    found.append(entries_beneath(above + [Frozen.of(heading)], group, layout))
+  }
+
+  found
+}
+
+fn subject_at(depth: Size, item: Item, layout: Template) -> Subject {
+  name = layout.group_by.get(depth) else return :wine(item.wine_id, item.values.get("name"))
+  :group(name, item.values.get(name))
+}
+
+fn shared_details(names: [Name], group: [Offer]) -> List<Detail> {
+  require not group.is_empty()
+  claim every detail in result {
+    every offer in group { offer.item.values.get(detail.name) == detail.value }
+  }
+
+  details_of(group[0].item, names)
+    .filter(detail => group.all(offer => offer.item.values.get(detail.name) == detail.value))
+}
+
+// What's left for the bottle's own line. Its vintage and size are shown even if the template
+// doesn't name them.
+pub fn Entry.own_details(self, layout: Template) -> List<Detail> {
+  // Each detail that the template describes is on this line, unless it's in a heading.
+  claim every name in layout.describe {
+    if @offer.item.values.has(name) {
+      result.any(detail => detail.name == name) or @headings.any(heading => heading.states(name))
+    }
+  }
+
+  claim every detail in result { @offer.item.values.get(detail.name) == detail.value }
+
+  first: List<Name> = ["vintage", "size"]
+  names = first + layout.describe.filter(name => not first.has(name))
+  prove every name in layout.describe { names.has(name) }
+  details_of(@offer.item, unstated(names, @headings))
+}
+
+fn details_of(item: Item, names: [Name]) -> List<Detail> {
+  claim every name in names {
+    if item.values.has(name) { result.any(detail => detail.name == name) }
+  }
+
+  names.filter_map(name => Detail { name, value: try item.values.get(name) })
+}
+
+fn unstated(names: [Name], headings: [Frozen<Heading>]) -> List<Name> {
+  names.filter(name => not headings.any(heading => heading.states(name)))
+}
+
+fn Heading.states(self, name: Str) -> Bool {
+  (@subject is :group(grouped, _) and grouped == name)
+    or @details.any(detail => detail.name == name)
+}
