@@ -1,0 +1,89 @@
+// Breaks a list's lines into pages.
+
+// A `heading` is a group's or the index's. A wine's line is a heading too, over its bottles.
+pub table Kind | is_content: Bool {
+  title        | false
+  blank        | false
+  heading      | false
+  wine         | false
+  bottle       | true
+  index        | true
+}
+
+// Of a bottle's lines, the one with its price has its id.
+pub data Line { kind: Kind, text: Text, bottle_id: Text? = none }
+
+// Lines that have to be on one page: a `body`, and the `headings` that start at it. `repeated` has
+// the headings that started earlier, for when the block is first on its page.
+pub data Block { repeated: List<Line>, headings: List<Line>, body: List<Line> }
+  where body.size > 0,
+    every line in body { line.kind.is_content },
+    every line in headings { not line.kind.is_content },
+    every line in repeated { not line.kind.is_content }
+
+pub data Page { lines: List<Line> }
+
+// The block at this position needs this many lines.
+pub data TooTall { at: Int, lines: Int }
+
+spec fn content(lines: [Line]) -> [Line] { lines.filter(line => line.kind.is_content) }
+
+spec fn is_sound_page(lines: [Line], room: Int) -> Bool {
+  0 < lines.size <= room and lines[lines.size - 1].kind is :bottle | :index
+}
+
+// Fills each page with as many blocks as fit in `room` lines.
+pub fn paginate(blocks: [Block], room: Int) -> List<Page> {
+  claim fails == blocks.any(block => block.headings.size + block.body.size > room)
+  claim if succeeds {
+    every page in result { is_sound_page(page.lines, room) }
+  }
+
+  // No bottle is lost, repeated or moved at a page break.
+  claim if succeeds {
+    result.flat_map(page => content(page.lines)) == blocks.flat_map(block => block.body)
+  }
+
+  var pages = List<Page>(), lines = List<Line>()
+  for at, block in blocks {
+    invariant every page in pages { is_sound_page(page.lines, room) }
+    invariant lines.is_empty() or is_sound_page(lines, room)
+    invariant pages.flat_map(page => content(page.lines)) + content(lines)
+      == blocks[..at].flat_map(done => done.body)
+
+    if block.height() > room { fail TooTall { at, lines: block.height() } }
+
+    further_down = block.further_down()
+    if lines.is_empty() {
+      lines = block.at_top(room)
+    } else if lines.size + further_down.size <= room {
+      lines.append(further_down)
+    } else {
+      pages.push(Page { lines })
+      lines = block.at_top(room)
+    }
+  }
+
+  if not lines.is_empty() { pages.push(Page { lines }) }
+  pages
+}
+
+fn Block.height(self) -> Int { @headings.size + @body.size }
+
+// The repeated headings give way if the page has no room for them.
+fn Block.at_top(self, room: Int) -> List<Line> {
+  claim if @headings.size + @body.size <= room { is_sound_page(result, room) }
+  claim content(result) == @body
+
+  if @repeated.size + @height() <= room { @repeated + @headings + @body } else { @headings + @body }
+}
+
+// A blank line sets a new group apart from what's above it.
+fn Block.further_down(self) -> List<Line> {
+  claim is_sound_page(result, result.size)
+  claim content(result) == @body
+
+  var gap = List<Line>()
+  if @headings.first()?.kind is some(:heading) { gap.push(Line { kind: :blank, text: "" }) }
+  gap + @headings + @body
+}
