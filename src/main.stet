@@ -15,6 +15,7 @@ import ./routes/fields
 import ./routes/wines
 import ./routes/bottles
 import ./routes/templates
+import ./routes/lists
 import ./state { database }
 
 fn add_routes(edit router: http.Router<Text>) {
@@ -23,6 +24,7 @@ fn add_routes(edit router: http.Router<Text>) {
   wines.add_routes(edit router)
   bottles.add_routes(edit router)
   templates.add_routes(edit router)
+  lists.add_routes(edit router)
   router.health("/healthz", () => true)
 }
 

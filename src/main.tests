@@ -295,3 +295,43 @@ test "a field can't be changed or removed from under a template" {
     }
   })
 }
+
+test "a list follows the prices and stock that staff keep" {
+  with_server(() => {
+    owner = open_cellar()
+    ann = hire(owner, "ann")
+    id = add_chablis(ann, 1)
+    expect ann.get("/lists/chr").status() == 404
+    expect owner.put("/templates/chr", template_with(`"group_by":["region"]`)).status() == 200
+    expect owner.put("/templates/shops", `{"title":"Cavistes","customer":"shop"}`).status() == 200
+
+    expect anonymous().get("/lists/chr").status() == 401
+    expect ann.get("/lists/chr").text_at("pages.0.lines.4.bottle_id") == id
+    expect ann.get("/lists/chr/text").body.contains(". 18,00 €\n")
+    expect ann.get("/lists/shops").int_at("pages.size") == 0
+    expect ann.get("/lists/shops").text_at("unpriced.0") == id
+
+    expect ann.patch("/bottles/{id}", `{"prices":{"shop":21.5}}`).status() == 200
+    expect ann.get("/lists/shops/text").body.contains(". 21,50 €\n")
+    expect ann.post("/bottles/{id}/stock", `{"change":-1}`).status() == 200
+    expect ann.get("/lists/chr").int_at("pages.size") == 0
+  })
+}
+
+test "a list is refused if a bottle and its headings fit no page, and says what would do" {
+  with_server(() => {
+    owner = open_cellar()
+    id = add_chablis(owner, 1)
+    body = template_with(`"group_by":["region","colour","producer"],"page":{"lines":6}`)
+    expect owner.put("/templates/chr", body).status() == 200
+    for path in ["/lists/chr", "/lists/chr/text"] {
+      reply = owner.get(path)
+      expect reply.status() == 422
+        and reply.text_at("bottle_id") == id
+        and reply.int_at("lines_needed") == 7
+    }
+
+    expect owner.put("/templates/chr", body.replace("6", "7")).status() == 200
+    expect owner.get("/lists/chr").int_at("pages.0.lines.size") == 7
+  })
+}

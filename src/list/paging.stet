@@ -23,9 +23,6 @@ pub data Block { repeated: List<Line>, headings: List<Line>, body: List<Line> }
 
 pub data Page { lines: List<Line> }
 
-// The block at this position needs this many lines.
-pub data TooTall { at: Int, lines: Int }
-
 spec fn content(lines: [Line]) -> [Line] { lines.filter(line => line.kind.is_content) }
 
 spec fn is_sound_page(lines: [Line], room: Int) -> Bool {
@@ -34,15 +31,11 @@ spec fn is_sound_page(lines: [Line], room: Int) -> Bool {
 
 // Fills each page with as many blocks as fit in `room` lines.
 pub fn paginate(blocks: [Block], room: Int) -> List<Page> {
-  claim fails == blocks.any(block => block.headings.size + block.body.size > room)
-  claim if succeeds {
-    every page in result { is_sound_page(page.lines, room) }
-  }
+  require every block in blocks { block.headings.size + block.body.size <= room }
+  claim every page in result { is_sound_page(page.lines, room) }
 
   // No bottle is lost, repeated or moved at a page break.
-  claim if succeeds {
-    result.flat_map(page => content(page.lines)) == blocks.flat_map(block => block.body)
-  }
+  claim result.flat_map(page => content(page.lines)) == blocks.flat_map(block => block.body)
 
   var pages = List<Page>(), lines = List<Line>()
   for at, block in blocks {
@@ -50,8 +43,6 @@ pub fn paginate(blocks: [Block], room: Int) -> List<Page> {
     invariant lines.is_empty() or is_sound_page(lines, room)
     invariant pages.flat_map(page => content(page.lines)) + content(lines)
       == blocks[..at].flat_map(done => done.body)
-
-    if block.height() > room { fail TooTall { at, lines: block.height() } }
 
     further_down = block.further_down()
     if lines.is_empty() {
@@ -68,7 +59,7 @@ pub fn paginate(blocks: [Block], room: Int) -> List<Page> {
   pages
 }
 
-fn Block.height(self) -> Int { @headings.size + @body.size }
+pub fn Block.height(self) -> Int { @headings.size + @body.size }
 
 // The repeated headings give way if the page has no room for them.
 fn Block.at_top(self, room: Int) -> List<Line> {

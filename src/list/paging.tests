@@ -26,8 +26,4 @@ test "a page that starts inside a group repeats its headings, if they fit" {
   expect shown(blocks, 3) == ["A1", "a22", "333"]
 }
 
-test "a block that fits no page is refused" {
-  expect shown([block("", "", "1"), block("", "AB", "22")], 3) fails TooTall { at: 1, lines: 4 }
-}
-
 expect shown([], 3).is_empty()
