@@ -42,6 +42,9 @@ fn entries_beneath(above: [Frozen<Heading>], offers: [Offer], layout: Template) 
     every heading in entry.headings { is_true_of(heading, entry.offer.item) }
   }
 
+  claim terminates
+  decreases layout.group_by.size + 1 - above.size
+
   depth = above.size
   if depth > layout.group_by.size { return offers.map(offer => Entry { offer, headings: above }) }
 

@@ -3,6 +3,7 @@ import json { Json }
 import unicode
 import /src/field { Schema }
 import /src/template { Customer, Template }
+import ./index { IndexEntry }
 import ./ordering
 import ./outline
 import ./paging { Line }
@@ -12,7 +13,13 @@ import ./wording
 pub data NumberedPage { number: Int, lines: List<Line> }
 
 // `unpriced` has the ids of the bottles that were left off only for want of a price.
-pub data PriceList { customer: Customer, pages: List<NumberedPage>, unpriced: List<Text> }
+pub data PriceList {
+  customer: Customer,
+  pages: List<NumberedPage>,
+  index: List<IndexEntry>,
+  unpriced: List<Text>,
+}
+
 pub PriceList is Json
 
 pub data PageTooShort { bottle_id: Text, lines_needed: Int }
@@ -35,9 +42,12 @@ pub fn make(items: [Item], layout: Template, schema: Schema) -> PriceList {
   }
 
   pages = paging.paginate(blocks, room)
+  index_entries = index.entries(pages, offers, layout, schema)
+  index_pages = paging.paginate(index.blocks(index_entries, layout.page.width, room), room)
   PriceList {
     customer: layout.customer,
-    pages: numbered(pages, layout),
+    pages: numbered(pages + index_pages, layout),
+    index: index_entries,
     unpriced: selection.unpriced(items, layout),
   }
 }

@@ -39,10 +39,29 @@ test "a small list, in full" {
     Non précisé — Demie
       Ratafia
         NM ......................... 10,00 €
+    \u{c}Tarif                               p. 4
+    ----------------------------------------
+    Index
+      Anjou : 1
+      Ratafia : 3
+      Vouvray : 1-2
 
     """
 }
 
 test "a list of nothing has no pages" {
   expect make([], layout_with(by_region), samples.schema()).pages.is_empty()
+}
+
+test "the index has the fields that the template asks for, or there's none" {
+  by_two = make(
+    small_cellar(),
+    layout_with(by_region + `,"index_by":["producer","size"]`),
+    samples.schema(),
+  )
+  expect by_two.index.map(entry => "{entry.term} {entry.pages}")
+    == ["75 cl [1]", "Demie [3]", "Huet [1, 2]", "Joly [1]", "Magnum [2]"]
+
+  without = make(small_cellar(), layout_with(by_region + `,"index_by":[]`), samples.schema())
+  expect without.index.is_empty() and without.pages.size == 3
 }
