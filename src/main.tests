@@ -1,6 +1,8 @@
 // These tests run the real server on a simulated network, disk and clock.
 import json
 import tasks
+import server/access_test
+import server/request_search
 import server/scenarios { TestClient, anonymous, as_user, kill, start }
 
 with scenarios
@@ -334,4 +336,48 @@ test "a list is refused if a bottle and its headings fit no page, and says what 
     expect owner.put("/templates/chr", body.replace("6", "7")).status() == 200
     expect owner.get("/lists/chr").int_at("pages.0.lines.size") == 7
   })
+}
+
+// The next two tests find each route by themselves, including any that's added later.
+fn set_up_team(name: Str) -> access_test.Customer {
+  owner = open_cellar()
+  clerk = hire(owner, name)
+  wine = create(clerk, "/wines", chablis.replace("Droin", name))
+  bottle =
+    create(clerk, "/wines/{wine}/bottles", `{"size":"75 cl","stock":2,"prices":{"restaurant":18}}`)
+  expect clerk.post("/bottles/{bottle}/stock", `{"change":-1}`).status() == 200
+  expect owner.put("/templates/chr", template_with(`"group_by":["region"],"describe":["producer"]`))
+      .status()
+    == 200
+  for path in ["/templates/chr", "/lists/chr", "/lists/chr/text"] {
+    expect clerk.get(path).status() == 200
+  }
+
+  filters = `"filters":{"vintage":{"any_of":[2020],"none_of":[2021],"min":2000,"max":2030}}`
+  expect owner.put("/templates/spare", template_with(filters + `,"describe":["colour","size"]`))
+      .status()
+    == 200
+  expect owner.delete("/templates/spare").status() == 204
+
+  passwords =
+    json.object().put("old_password", "{name}2 password").put("new_password", "another password")
+  expect hire(owner, "{name}2").post("/password", passwords.finish()).status() == 200
+
+  access_test.Customer {
+    people: [owner, clerk],
+    refused: [
+      (clerk, "PUT DELETE /fields/*"),
+      (clerk, "PUT DELETE /templates/*"),
+      (clerk, "/staff/*"),
+    ],
+  }
+}
+
+test "strangers see nothing, and staff can't use the owner's routes" {
+  set_time_limit(5m)
+  access_test.run(with_server, set_up_team, [:shared("/*")])
+}
+
+test "no sequence of requests breaks a rule or panics" (seed: request_search.Seed) {
+  request_search.run(with_server, seed, set_up_team)
 }
