@@ -62,23 +62,22 @@ pub fn as_sent(details: Details) -> SentDetails {
 // Every wine or bottle has these, and keeps them outside its details.
 pub fn is_built_in(name: Str) -> Bool { name is "name" | "vintage" | "size" }
 
-// All of a cellar's fields, including the built-in ones.
-pub data Schema { fields: Map<Text, Field> }
+// All of a cellar's fields, including the built-in ones. Each write makes one of these, so it
+// shares the stored fields, whose orders can be long.
+pub data Schema { fields: Map<Text, Frozen<Field>> }
 pub Schema is Json
 
-pub fn Schema.new(defined: [(Text, Field)]) -> Schema {
-  built_in: List<(Text, Field)> = [
-    ("name", Field {}),
-    ("vintage", Field { kind: :number }),
-    ("size", Field {}),
-  ]
-  var fields = Map.of_pairs(built_in)
+pub fn Schema.new(defined: [(Text, Frozen<Field>)]) -> Schema {
+  var fields = Map<Text, Frozen<Field>>()
+  fields["name"] = Frozen.of(Field {})
+  fields["vintage"] = Frozen.of(Field { kind: :number })
+  fields["size"] = Frozen.of(Field {})
   for (name, definition) in defined { fields[name] = definition }
   Schema { fields }
 }
 
 // For a field that's known to exist.
-pub fn Schema.field(self, name: Str) -> read Field {
+pub fn Schema.field(self, name: Str) -> read Frozen<Field> {
   @fields.get(name) else panic("a field that's in use can't be removed")
 }
 

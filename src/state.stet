@@ -26,7 +26,7 @@ pub BottleIndexes is store.Indexes<Text, Bottle> {
 
 // Fields and templates are kept by name, and wines and bottles by id.
 pub type State {
-  pub fields: store.Table<Text, Field> = store.Table(),
+  pub fields: store.Table<Text, Frozen<Field>> = store.Table(),
   pub templates: store.Table<Text, Template> = store.Table(),
   pub wines: store.Table<Text, Wine, store.InMemory, WineIndexes> = store.Table(),
   pub bottles: store.Table<Text, Bottle, store.InMemory, BottleIndexes> = store.Table(),

@@ -14,7 +14,7 @@ fn is_allowed(role: Int, make_edit: fn(edit State)) -> Bool {
 }
 
 fn add_fields(edit state: State, count: Int) {
-  for i in 0..count { state.fields.put("field{i}", Field {}) }
+  for i in 0..count { state.fields.put("field{i}", Frozen.of(Field {})) }
 }
 
 test "only the owner changes fields, up to their quota" {

@@ -23,11 +23,11 @@ pub fn item(bottle_id: Str, wine_id: Str, values: Str) -> Item {
 }
 
 pub fn schema() -> field.Schema {
-  field.Schema([
-    ("region", json.decode<field.Field>(`{"order":["Champagne","Loire","Bourgogne"]}`)),
-    ("colour", field.Field {}),
-    ("producer", field.Field {}),
-    ("alcohol", field.Field { kind: :number, suffix: " % vol." }),
-    ("size", json.decode<field.Field>(`{"order":["Demie","75 cl","Magnum"]}`)),
-  ])
+  defined: List<(Text, Text)> = [
+    ("region", `{"order":["Champagne","Loire","Bourgogne"]}`),
+    ("colour", `{}`),
+    ("producer", `{}`),
+    ("size", `{"order":["Demie","75 cl","Magnum"]}`),
+  ]
+  field.Schema(defined.map(((name, body)) => (name, Frozen.of(json.decode<field.Field>(body)))))
 }

@@ -20,7 +20,7 @@ fn define(caller: Owner, request: Request, name: Name, new: Field) -> Response {
   if new.flaw(name) is some(flaw) { fail error.bad_request(code: "{flaw}") }
 
   database.write(request, caller, (state, _) => {
-    if any_stored(state, name, value => not new.accepts(value)) {
+    if not stored_values(state, name).all(value => new.accepts(value)) {
       fail error.conflict(
         "The cellar has a value that the field would no longer take.",
         code: "in_use",
@@ -33,7 +33,7 @@ fn define(caller: Owner, request: Request, name: Name, new: Field) -> Response {
       }
     }
 
-    state.fields.put(name, new)
+    state.fields.put(name, Frozen.of(new))
     http.json_of(200, new)
   })
 }
@@ -43,7 +43,7 @@ fn delete(caller: Owner, request: Request, name: Name) -> Response {
 
   database.write(request, caller, (state, _) => {
     if not state.fields.has(name) { fail error.not_found() }
-    if any_stored(state, name, _ => true) {
+    if not stored_values(state, name).is_empty() {
       fail error.conflict("The cellar has values for this field.", code: "in_use")
     }
 
@@ -56,17 +56,18 @@ fn delete(caller: Owner, request: Request, name: Name) -> Response {
   })
 }
 
-// Whether the cellar has a value for the field `name` that passes the test.
-fn any_stored(state: State, name: Str, passes: fn(Value) -> Bool) -> Bool {
+// The values that the cellar's wines and bottles have for the field `name`.
+fn stored_values(state: State, name: Str) -> Set<Value> {
+  var values = Set<Value>()
   for row in state.wines.all() {
-    if row.value().details.get(name) is some(value) and passes(value) { return true }
+    if row.value().details.get(name) is some(value) { values.add(value) }
   }
 
   for row in state.bottles.all() {
     bottle = row.value()
-    if name == "size" and passes(:text(bottle.size)) { return true }
-    if bottle.details.get(name) is some(value) and passes(value) { return true }
+    if name == "size" { values.add(:text(bottle.size)) }
+    if bottle.details.get(name) is some(value) { values.add(value) }
   }
 
-  false
+  values
 }

@@ -10,8 +10,11 @@ import /src/list/selection { Item }
 import /src/state { database, State }
 
 pub fn add_routes(edit router: http.Router<Text>) {
-  router.read("GET /lists/:name", as_json)
-  router.read("GET /lists/:name/text", as_text)
+  // These limits leave room for the longest list that the quotas allow.
+  router.with(http.Options { memory: 2 << 30, cpu: 60s, time_limit: 2m }, group => {
+    group.read("GET /lists/:name", as_json)
+    group.read("GET /lists/:name/text", as_text)
+  })
 }
 
 fn as_json(_: Worker, request: Request, name: Name) -> Response {

@@ -1,0 +1,101 @@
+// Fills the built server to its quotas, with the longest values, kills it, and then has it print
+// the longest lists. It's given the program's path in PROGRAM and its address in URL.
+import exec
+import json { Json }
+import settings
+import tasks
+import web
+
+const bottle_count = 20_000
+const field_count = 30
+
+data Session is Json { token: Text }
+data Saved is Json { id: Text }
+data Line { kind: Text, text: Text, bottle_id: Text? }
+data Page { lines: List<Line> }
+data PriceList is Json { pages: List<Page> }
+
+// Starts the server, and waits until it says that it's ready.
+fn start() -> exec.Child {
+  program = settings.program("PROGRAM") else panic("PROGRAM isn't set")
+  owner: List<exec.EnvVar> = [
+    exec.EnvVar { name: "OWNER_NAME", value: "owner" },
+    exec.EnvVar { name: "OWNER_PASSWORD", value: "owner password" },
+  ]
+  options = exec.Start { output: :pipe, settings: owner, overrides: exec.any_environment() }
+  :started(server) = exec.start(program, options) else panic("the server didn't start")
+  if Exec.stream(server, :output)?.next() is none { panic("the server didn't start") }
+  server
+}
+
+fn call(api: web.Client, method: Str, path: Url, body: Str = "") -> web.Response {
+  var request = web.Request { method, max_body: 1 << 30, timeout: 2m }
+  if body != "" { request.body = :bytes("application/json", body) }
+  api.request(path, request)
+}
+
+fn longest_label(number: Int) -> Text { "Grand Cru ".repeat(19) + number.zero_pad(10) }
+
+fn field_names(from: Int, to: Int) -> List<Text> { List.filled_by(to - from, i => "f{from + i}") }
+
+fn add_bottle(api: web.Client, number: Int) -> Text {
+  details = Map.of_pairs(
+    List.filled_by(field_count, i => ("f{i}", longest_label(i * bottle_count + number)))
+  )
+  wine = json.object().put("name", longest_label(number)).put("details", details)
+  id = api.post_json<Saved>("/wines", wine.finish()).id
+  bottle = json.object()
+    .put("vintage", 2020)
+    .put("size", longest_label(0))
+    .put("details", details)
+    .put("stock", 1_000_000)
+    .object("prices", json.object().put("shop", 1_000_000))
+  api.post_json<Saved>("/wines/{id}/bottles", bottle.finish()).id
+}
+
+fn check_list(api: web.Client, ids: [Text], width: Int) {
+  layout = json.object()
+    .put("title", "Tarif")
+    .put("customer", "shop")
+    .put("group_by", field_names(0, 4))
+    .put("describe", field_names(4, 14))
+    .put("index_by", field_names(14, 18))
+    .object("page", json.object().put("width", width).put("lines", 500))
+  _ = call(api, "PUT", "/templates/all", layout.finish())
+
+  list = json.decode<PriceList>(call(api, "GET", "/lists/all").body)
+  listed = list.pages.flat_map(page => page.lines.filter_map(line => line.bottle_id))
+  if listed.sorted() != ids.sorted() { panic("a bottle is lost or repeated") }
+  for page in list.pages {
+    if page.lines.size > 500 or page.lines.any(line => line.text.char_count() > width) {
+      panic("a page overflows")
+    }
+
+    if page.lines[page.lines.size - 1].kind is not "bottle" | "index" {
+      panic("a page ends on a heading")
+    }
+  }
+
+  text = call(api, "GET", "/lists/all/text").body
+  if text.count(byte => byte == 12) + 1 != list.pages.size { panic("the text has other pages") }
+}
+
+fn main() {
+  url = settings.url("URL") else panic("URL isn't set")
+  var api = web.Client { site: web.site(url) }, server = start()
+  token = api.post_json<Session>("/login", `{"name":"owner","password":"owner password"}`).token
+  api.auth = web.bearer_from_secret(copy token, url)
+
+  longest_order = json.object().put("order", List.filled_by(1_000, i => longest_label(i))).finish()
+  for name in field_names(0, field_count) { _ = call(api, "PUT", "/fields/{name}", longest_order) }
+  ids = tasks.map_index(bottle_count, max_tasks: 32, number => add_bottle(api, number))
+
+  _ = exec.stop(server, :kill, 0s)
+  server = start()
+  _ = call(api, "PUT", "/fields/f0", longest_order)
+  _ = call(api, "GET", "/fields")
+  _ = call(api, "GET", "/wines?limit=200")
+  for width in [40, 200] { check_list(api, ids, width) }
+
+  if exec.stop(server, :term, 30s) is not :exited(0) { panic("the server didn't stop cleanly") }
+}
