@@ -18,7 +18,7 @@ pub Label is FromText {
 
   fn read(text: Str) -> Label? {
     if not is_one_line(text) { return none }
-    words = unicode.nfc(unicode.trim(text).words().list().join(" "))
+    words = unicode.nfc(unicode.words(text).join(" "))
     if words.size > max_bytes or unicode.display_width(words) == 0 { return none }
     Label { words }
   }

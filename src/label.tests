@@ -1,5 +1,6 @@
 test "spellings that look the same are one label" {
   expect Label("  Co\u{302}tes   du Rho\u{302}ne ") == Label("Côtes du Rhône")
+  expect Label(each("75\u{a0}cl", "75\u{202f}cl")) == Label("75 cl")
 }
 
 test "a label can't be blank, or disturb the page" {
