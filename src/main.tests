@@ -379,5 +379,6 @@ test "strangers see nothing, and staff can't use the owner's routes" {
 }
 
 test "no sequence of requests breaks a rule or panics" (seed: request_search.Seed) {
+  set_time_limit(5m)
   request_search.run(with_server, seed, set_up_team)
 }

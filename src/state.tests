@@ -5,8 +5,7 @@ import ./label
 const staff_role = 0
 
 // Returns whether the rules let someone with this role make the edit.
-fn is_allowed(role: Int, make_edit: fn(edit State)) -> Bool {
-  before = State {}
+fn is_allowed(role: Int, before: State = State {}, make_edit: fn(edit State)) -> Bool {
   var after = copy before, tx = saved_state.fake_tx("ann", Moment.epoch(), role: role)
   make_edit(edit after)
   saved_state.run_rules(before, after, edit tx)
@@ -59,6 +58,10 @@ test "every bottle is of a wine in the cellar" {
     add_bottles(edit state, 1)
     state.wines.remove("wine0")
   })
+
+  var stocked = State {}
+  add_bottles(edit stocked, 1)
+  expect not is_allowed(staff_role, stocked, state => state.wines.remove("wine0"))
 }
 
 fn add_templates(edit state: State, count: Int) {
