@@ -14,3 +14,22 @@
 5. The index gives exactly the pages on which each of its terms has a bottle.
 6. Only the owner changes fields, orderings and templates, and only the owner and staff see or change the cellar.
 7. A change of stock that was acknowledged counts once, and stock is never negative.
+
+## Other rules that a user would notice
+- One server holds one cellar. Lists aren't public, since they show trade prices.
+- The owner chooses a new staff member's first password, so could sign in as them until they change it.
+- Groups follow the field's order. Values that it leaves out come next, alphabetically, whatever their case and accents. Bottles with no value come last, under "Non précisé".
+- Within a group, wines go by name, and a wine's bottles by vintage, oldest first, and then by size.
+- A bottle with no vintage has the vintage "NM", which comes last. A filter can name it, and it meets no `min` or `max`.
+- A bottle with no value for a field passes a `none_of`, and fails the other filters.
+- A bottle's own detail takes the place of its wine's. So a wine whose bottles fall in several groups is named in each, with those bottles.
+- Vintage and size stay on the bottle's line, unless the template groups by them or describes them. Nothing is lifted into the title.
+- A page that starts inside a group repeats its headings, marked "(suite)", unless they'd leave no room for the bottle.
+- A page's `lines` include its two title lines, and short pages aren't padded. A title has to leave 10 columns for the page number.
+- Long text is wrapped and never cut off. Width is counted in a terminal's columns.
+- The index starts on a new page after the list. Values that print alike, such as two wines' name, share an entry.
+- A list with no bottles has no pages.
+- A value's spaces and accents are tidied as it comes in, but case counts: "loire" isn't "Loire". A `choice` field refuses such slips.
+- A price is from 0.01 to 1,000,000 euros, in whole cents. A number has at most three decimals, and a vintage four digits.
+- Two wines can't have the same name and details, and a wine has each vintage in each size once.
+- A field can't be removed while a wine, a bottle or a template uses it, or changed so that their values no longer fit. A wine can't be removed while it has bottles.

@@ -1,3 +1,104 @@
 # Wine List Templates
 
 An HTTP service that keeps one wine merchant's cellar, and prints price lists from it for restaurants, shops and private buyers.
+
+The owner defines fields, their orderings and templates, and staff keep prices and stock. A list groups the wines, folds each one's vintages together, lifts shared details into headings, and comes as pages of text lines with an index.
+
+## Running it
+
+    stet build
+    OWNER_NAME=odile OWNER_PASSWORD='a long password' tmp/main
+
+The first start makes the owner's account. `HOST` and `PORT` (127.0.0.1:8080) say where it listens, `HOSTS` lists the names that it answers to, and `DATA` (data/) is its folder.
+
+## A first list
+
+```sh
+pick() { sed -E "s/.*\"$1\":\"([^\"]*)\".*/\1/"; }
+token=$(curl -s 127.0.0.1:8080/login --json '{"name":"odile","password":"a long password"}' | pick token)
+api() { curl -s -X "$1" "127.0.0.1:8080$2" -H "Authorization: Bearer $token" ${3:+--json} ${3:+"$3"}; }
+
+api PUT /fields/region '{"order":["Champagne","Loire","Bourgogne"]}'
+api PUT /fields/size '{"kind":"choice","order":["Demie","75 cl","Magnum"]}'
+api PUT /fields/grape '{}'
+api PUT /fields/producer '{"prefix":"Domaine "}'
+
+wine=$(api POST /wines '{"name":"Vouvray","details":{"region":"Loire","grape":"Chenin","producer":"Huet"}}' | pick id)
+api POST /wines/$wine/bottles '{"vintage":2020,"size":"Magnum","stock":6,"prices":{"restaurant":58,"private":85}}'
+api POST /wines/$wine/bottles '{"vintage":2019,"size":"75 cl","stock":48,"prices":{"restaurant":26.5}}'
+wine=$(api POST /wines '{"name":"Savennières","details":{"region":"Loire","grape":"Chenin","producer":"Laureau"}}' | pick id)
+api POST /wines/$wine/bottles '{"vintage":2021,"size":"75 cl","stock":24,"prices":{"restaurant":21}}'
+
+api PUT /templates/restaurants '{"title":"Tarif restaurants","customer":"restaurant",
+  "filters":{"vintage":{"min":2015}},"group_by":["region"],"describe":["producer","grape"],"page":{"width":48}}'
+api GET /lists/restaurants/text
+```
+
+The last call prints these two pages, with a form feed between them:
+
+```text
+Tarif restaurants                           p. 1
+------------------------------------------------
+Loire — Chenin
+  Savennières — Domaine Laureau
+    2021, 75 cl ........................ 21,00 €
+  Vouvray — Domaine Huet
+    2019, 75 cl ........................ 26,50 €
+    2020, Magnum ....................... 58,00 €
+Tarif restaurants                           p. 2
+------------------------------------------------
+Index
+  Savennières : 1
+  Vouvray : 1
+```
+
+## Routes
+
+The owner can do all that staff can. An error has an `error` code, a `message`, and often the `field` that's wrong. A write that repeats an `idempotency-key` header isn't done twice.
+
+| Who | Route | Body or reply |
+|-|-|-|
+| Anyone | `POST /login`, `GET /healthz` | `name` and `password` get a `token` |
+| Staff | `POST /logout`, `POST /password` | `old_password`, `new_password` |
+| Owner | `GET`, `POST /staff`, `DELETE /staff/:id` | `name`, `password` |
+| Owner | `PUT`, `DELETE /fields/:name` | `kind`, `order`, `prefix`, `suffix` |
+| Owner | `PUT`, `DELETE /templates/:name` | See below |
+| Staff | `GET /fields`, `/templates`, `/templates/:name` | |
+| Staff | `GET`, `POST /wines`; `GET`, `PATCH`, `DELETE /wines/:id` | `name`, `details`. The list takes `?limit=`, and its `next` as `?from=` |
+| Staff | `GET`, `POST /wines/:id/bottles`; `GET`, `PATCH`, `DELETE /bottles/:id` | `vintage`, `size`, `details`, `stock`, `prices` |
+| Staff | `POST /bottles/:id/stock` | `change`, such as -6 for a sale |
+| Staff | `GET /lists/:name`, `GET /lists/:name/text` | The list for the template of that name |
+
+A `PATCH` keeps what it leaves out, and a null removes a price, a detail or a vintage.
+
+**A field's `kind`** is `text` (the default), `number`, or `choice`, which takes only the values in its `order`. The fields `name`, `vintage` and `size` always exist, and the owner may redefine `size`.
+
+| In a template | Meaning | Default |
+|-|-|-|
+| `title` | Heads each page | |
+| `customer` | Whose prices: `restaurant`, `shop` or `private` | |
+| `filters` | For each field, `any_of`, `none_of`, `min` and `max` | None |
+| `min_stock` | The least stock that's listed | 1 |
+| `group_by` | Up to 4 fields, outermost first | None |
+| `describe` | Up to 10 other fields. Each is printed in the highest heading that it's true of, or else on the bottle's line | None |
+| `index_by` | Up to 4 fields, whose values make the index | `["name"]` |
+| `page` | Its `width` (40 to 200) and `lines` (6 to 500) | 72 and 60 |
+
+**A list's JSON** has its `customer`, its `pages`, an `index` of each `term` with its `pages`, and `unpriced`: the ids of bottles that were left off only because they have no price for that customer. A page has a `number` and `lines`. A line has `text` and a `kind` (`title`, `blank`, `heading`, `wine`, `bottle` or `index`), and one with a price has a `bottle_id`. If a bottle and its headings fit no page, the reply is 422 `page_too_short`, with `lines_needed`.
+
+A cellar may have 30 fields, 100 templates, 20,000 wines and 20,000 kinds of bottle. With every value at its 200 bytes, the longest list is about 200 MB, and takes about 5 seconds and 1.5 GB of memory.
+
+## What's proved, and what isn't
+
+These are proved, each of its own step in src/list/:
+- Selection keeps each bottle that has the stock, passes the filters and has a price for the customer, once, at that customer's price. What passes a filter is only tested.
+- Sorting, grouping and breaking into pages lose no bottle and repeat none.
+- Whatever a heading holds is true of each bottle that's put under it, and each described detail is in one of those headings or is kept for the bottle's own line.
+- Breaking into pages never uses more lines than it's given room for, and ends each page on a bottle's line or the index's.
+- Given the terms on each page, the index cites exactly the pages that have each term. Finding a page's terms, and printing the numbers, are only tested.
+
+It's also proved that a sale or a delivery works out the exact new stock, and is refused just when that's below 0 or above 1,000,000.
+
+Checked at run time: that no line is wider than its page, on every list; and on every change, that only the owner edits fields and templates, that each bottle has its wine, and the quotas.
+
+Only tested: turning the groups into text, adding each page's title and number, and joining the steps together; the order of a list, that a wine's vintages stay together, and that details rise as high as they can. One test reads generated lists back from their printed text and holds them against the cellar. Signing in, who may use each route, simultaneous sales and surviving a crash are tested on a simulated server, and the largest cellar on the real one.
