@@ -22,6 +22,11 @@ spec fn is_true_of(heading: Heading, item: Item) -> Bool {
   is_about_item and every detail in heading.details { item.values.get(detail.name) == detail.value }
 }
 
+spec fn mentions(heading: Heading, name: Text) -> Bool {
+  heading.details.any(detail => detail.name == name)
+    or (heading.subject is :group(by, _) and by == name)
+}
+
 // The offers have to be sorted, or a group would be split in two.
 pub fn entries(offers: [Offer], layout: Template) -> List<Entry> {
   claim identical(result.map(entry => entry.offer), offers)
@@ -82,7 +87,7 @@ pub fn Entry.own_details(self, layout: Template) -> List<Detail> {
   // Each detail that the template describes is on this line, unless it's in a heading.
   claim every name in layout.describe {
     if @offer.item.values.has(name) {
-      result.any(detail => detail.name == name) or @headings.any(heading => heading.states(name))
+      result.any(detail => detail.name == name) or @headings.any(heading => mentions(heading, name))
     }
   }
 

@@ -34,14 +34,19 @@ pub fn Item.new(bottle_id: Str, bottle: Bottle, wine: Wine) -> Item {
 
 pub data Offer { item: Item, price: Price }
 
+spec fn qualifies(item: Item, layout: Template) -> Bool {
+  has_price = match layout.customer {
+    :restaurant => item.prices.restaurant is not none
+    :shop => item.prices.shop is not none
+    :private => item.prices.private is not none
+  }
+
+  has_price and item.stock >= layout.min_stock and passes_filters(item, layout)
+}
+
 // Returns the bottles that qualify, in the order that they were given.
 pub fn offers(items: [Item], layout: Template) -> List<Offer> {
-  claim identical(
-    result.map(offer => offer.item),
-    items.filter(
-      item => is_wanted(item, layout) and price_for(item.prices, layout.customer) is not none
-    ),
-  )
+  claim identical(result.map(offer => offer.item), items.filter(item => qualifies(item, layout)))
 
   // Nobody is shown another customer's price, or a bottle that there's too little of.
   claim every offer in result {
@@ -80,8 +85,11 @@ fn price_for(prices: Prices, customer: Customer) -> Price? {
 }
 
 fn is_wanted(item: Item, layout: Template) -> Bool {
-  item.stock >= layout.min_stock
-    and layout.filters.all((name, filter) => passes(item.values.get(name), filter))
+  item.stock >= layout.min_stock and passes_filters(item, layout)
+}
+
+fn passes_filters(item: Item, layout: Template) -> Bool {
+  layout.filters.all((name, filter) => passes(item.values.get(name), filter))
 }
 
 fn passes(value: read Value?, filter: Filter) -> Bool {
