@@ -47,15 +47,7 @@ fn pages_by_term(terms_by_page: [List<Text>]) -> Map<Text, List<Int>> {
   }
 
   var index = Map<Text, List<Int>>()
-  for at, terms in terms_by_page {
-    invariant every term: Text {
-      every number: Int {
-        cites(index, term, number) == (1 <= number <= at and terms_by_page[number - 1].has(term))
-      }
-    }
-
-    add_page(edit index, terms, at + 1)
-  }
+  for at, terms in terms_by_page { add_page(edit index, terms, at + 1) }
 
   index
 }

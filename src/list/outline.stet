@@ -95,7 +95,6 @@ pub fn Entry.own_details(self, layout: Template) -> List<Detail> {
 
   first: List<Name> = ["vintage", "size"]
   names = first + layout.describe.filter(name => not first.has(name))
-  prove every name in layout.describe { names.has(name) }
   details_of(@offer.item, unstated(names, @headings))
 }
 

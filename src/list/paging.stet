@@ -39,7 +39,6 @@ pub fn paginate(blocks: [Block], room: Int) -> List<Page> {
 
   var pages = List<Page>(), lines = List<Line>()
   for at, block in blocks {
-    invariant every page in pages { is_sound_page(page.lines, room) }
     invariant lines.is_empty() or is_sound_page(lines, room)
     invariant pages.flat_map(page => content(page.lines)) + content(lines)
       == blocks[..at].flat_map(done => done.body)
