@@ -2,21 +2,45 @@
 // cellar. What's expected is worked out here from the spec's words, and not by the code's helpers.
 import json
 import /src/cellar { Bottle, Prices, Wine }
-import /src/field { Details, Name }
+import /src/field { Details, Name, Number, Value }
 import /src/label { Label }
-import /src/template { Customer, PageSize, Template }
+import /src/template { Customer, Filter, PageSize, Template }
 import ./price_list { PriceList }
 import ./samples
 import ./selection { Item }
 
-// There are few values, so that bottles often share them.
-type Pick = Int where 0 <= it <= 2
+// Each field's values as they're printed, in the order that a list has to put them in, given the
+// orderings in `samples.schema`. Each is one word, which no other field has. There are few, so that
+// bottles often share them, and "" stands for no value.
+table Topic | words: [Str] {
+  region    | ["Loire", "Bourgogne", "alsace", "Jura", ""]
+  colour    | ["Blanc", "Rouge", ""]
+  producer  | ["Égly", "Huet", ""]
+  alcohol   | ["9,5°", "12°", "12,125°", ""]
+  size      | ["Demie", "Magnum", "Clavelin"]
+  vintage   | ["2019", "2020", "2021", "NM"]
+  name      | ["d'Yquem", "Échezeaux", "Fixin"]
+}
+
+type Pick = Int where 0 <= it <= 4
+type Count = Int where 0 <= it <= 3
+
+fn Topic.word(self, pick: Pick) -> Str { @words[pick % @words.size] }
+
+fn number_in(word: Str) -> Number? {
+  json.try_decode<Number>(word.trim_suffix("°").replace(",", "."))
+}
+
+fn value_of(word: Str) -> Value {
+  if number_in(word) is some(number) { :number(number) } else { :text(Label(word)) }
+}
 
 data DrawnBottle {
   vintage: Pick,
   size: Pick,
-  colour: Pick,
-  is_sold_out: Bool,
+  colour: Pick?,
+  alcohol: Pick?,
+  sold: Count,
   lacks_price_for: Customer?,
 }
 
@@ -25,54 +49,113 @@ data DrawnWine {
   region: Pick,
   colour: Pick,
   producer: Pick,
+  alcohol: Pick,
   bottles: List<DrawnBottle>,
 }
+
+data DrawnFilter { any_of: List<Pick>?, none_of: Pick?, min: Pick?, max: Pick? }
+type DrawnFilters = Map<Topic, DrawnFilter> where it.size <= 2
+
+fn DrawnFilter.as_sent(self, topic: Topic) -> Filter {
+  Filter {
+    any_of: @any_of.map(picks => values_of(topic, picks.first_items(200))),
+    none_of: if @none_of is some(pick) { values_of(topic, [pick]) } else { [] },
+    min: limit_of(topic, @min),
+    max: limit_of(topic, @max),
+  }
+}
+
+fn values_of(topic: Topic, picks: [Pick]) -> List<Value> {
+  picks.filter(pick => topic.word(pick) != "").map(pick => value_of(topic.word(pick)))
+}
+
+fn limit_of(topic: Topic, pick: Pick?) -> Number? { number_in(topic.word(try pick)) }
+
+// The words that the filter lets through. It goes by their places in the table, and not by the
+// numbers that they stand for.
+fn DrawnFilter.allowed(self, topic: Topic) -> List<Text> {
+  var words: List<Text> = topic.words.map(word => "{word}")
+  if @any_of is some(picks) {
+    words.retain(
+      word => word != "" and picks.first_items(200).any(pick => topic.word(pick) == word)
+    )
+  }
+
+  if @none_of is some(pick) { words.retain(word => word == "" or word != topic.word(pick)) }
+  if @min is some(pick) and limit_of(topic, pick) is not none {
+    words.retain(word => number_in(word) is not none)
+    words.retain(word => topic.place(word) >= topic.place(topic.word(pick)))
+  }
+
+  if @max is some(pick) and limit_of(topic, pick) is not none {
+    words.retain(word => topic.place(word) <= topic.place(topic.word(pick)))
+  }
+
+  words
+}
+
+fn Topic.place(self, word: Str) -> Int { @words.find(word) else panic("it's in the table") }
 
 type Use = described | grouped | hidden
 type Width = Int where 40 <= it <= 60
 type Height = Int where 6 <= it <= 20
 
-const usable: List<Name> = ["region", "colour", "producer", "size", "vintage"]
+// A bottle that the template asks for. Its `facts` are words of the table, by their field's name.
+data Expected { id: Text, wine_id: Text, facts: Map<Text, Text>, price: Text? }
 
-// A bottle that should be listed. Each of its facts is one word, which no other field has.
-data Expected { id: Text, wine_id: Text, facts: Map<Text, Text>, price: Text }
+fn Expected.word(self, topic: Topic) -> Str { @facts.get(topic.name) else "" }
 
-fn with_fact(take facts: Map<Text, Text>, name: Str, pick: Pick) -> Map<Text, Text> {
-  if pick < 2 { facts[name] = "{name}-n°{pick}" }
+fn with_facts(take facts: Map<Text, Text>, picks: [(Topic, Pick?)]) -> Map<Text, Text> {
+  for (topic, drawn) in picks {
+    if drawn is some(pick) and topic.word(pick) != "" { facts[topic.name] = topic.word(pick) }
+  }
+
   facts
 }
 
-fn as_details(facts: Map<Text, Text>) -> Details { json.decode<Details>(json.encode(facts)) }
+fn as_details(facts: Map<Text, Text>) -> Details {
+  Map.of_pairs(facts.map((name, word) => (name, value_of(word))))
+}
 
-fn stock_cellar(wines: [DrawnWine], customer: Customer) -> (List<Item>, List<Expected>) {
+fn stock_cellar(
+  wines: [DrawnWine],
+  filters: DrawnFilters,
+  layout: Template,
+) -> (List<Item>, List<Expected>) {
   var items = List<Item>(), expected = List<Expected>()
   for number, drawn in wines {
-    common = with_fact(
-      with_fact(with_fact(Map(), "region", drawn.region), "colour", drawn.colour),
-      "producer",
-      drawn.producer,
-    )
-    wine = Wine { name: Label("Cuvée-{drawn.name}"), details: as_details(common) }
+    common = with_facts(Map(), [
+      (:region, drawn.region),
+      (:colour, drawn.colour),
+      (:producer, drawn.producer),
+      (:alcohol, drawn.alcohol),
+    ])
+    wine = Wine { name: Label(Topic.name.word(drawn.name)), details: as_details(common) }
     for kind in drawn.bottles {
       n = items.size + 1
       (id, wine_id) = ("b{n}", "w{number}")
+      own: List<(Topic, Pick?)> = [(:colour, kind.colour), (:alcohol, kind.alcohol)]
       bottle = Bottle {
         wine_id,
-        vintage: if kind.vintage < 2 { 2020 + kind.vintage } else { none },
-        size: Label("{kind.size + 1}L"),
-        details: as_details(with_fact(Map(), "colour", kind.colour)),
-        stock: if kind.is_sold_out { 0 } else { 1 },
+        vintage: Topic.vintage.word(kind.vintage).to_int(),
+        size: Label(Topic.size.word(kind.size)),
+        details: as_details(with_facts(Map(), own)),
+        stock: 3 - kind.sold,
         prices: prices_of(n, kind.lacks_price_for),
       }
 
       items.push(Item(id, bottle, wine))
-      if kind.is_sold_out or kind.lacks_price_for == customer { continue }
-
-      var facts = with_fact(common, "colour", kind.colour)
-      facts["name"] = wine.name.words
-      facts["size"] = bottle.size.words
-      facts["vintage"] = if bottle.vintage is some(year) { "{year}" } else { "NM" }
-      expected.push(Expected { id, wine_id, facts, price: "{n % 1000},0{Int(customer) + 1}" })
+      facts = with_facts(
+        common,
+        own + [(:name, drawn.name), (:size, kind.size), (:vintage, kind.vintage)],
+      )
+      price = "{n % 1000},0{Int(layout.customer) + 1}"
+      is_priced = kind.lacks_price_for != layout.customer
+      wanted = Expected { id, wine_id, facts, price: if is_priced { price } else { none } }
+      if bottle.stock >= layout.min_stock
+          and filters.all((topic, filter) => filter.allowed(topic).has(wanted.word(topic))) {
+        expected.push(wanted)
+      }
     }
   }
 
@@ -183,6 +266,27 @@ fn check_bottles(seen: [SeenBottle], expected: [Expected], layout: Template) {
   }
 }
 
+fn places(bottle: Expected, names: [Name]) -> List<Int> {
+  names.map(name => {
+    topic = Topic.from_name(name) else panic("it's in the table")
+    topic.place(bottle.word(topic))
+  })
+}
+
+fn check_order(seen: [SeenBottle], expected: [Expected], layout: Template) {
+  listed = seen.map(bottle => expected_for(bottle, expected))
+  for at in 1..listed.size {
+    (above, below) = (listed[at - 1], listed[at])
+    var names = layout.group_by + ["name"]
+    if above.wine_id == below.wine_id { names += ["vintage", "size"] }
+    expect places(above, names) <= places(below, names)
+  }
+}
+
+const index_order: List<Text> = [
+  "12,125°", "12°", "9,5°", "d'Yquem", "Échezeaux", "Égly", "Fixin", "Huet",
+]
+
 fn check_index(list: PriceList, seen: [SeenBottle], expected: [Expected], layout: Template) {
   var wanted = Map<Text, List<Int>>()
   for bottle in seen {
@@ -194,6 +298,8 @@ fn check_index(list: PriceList, seen: [SeenBottle], expected: [Expected], layout
 
   expect list.index.size == wanted.size
     and list.index.all(entry => wanted.get(entry.term) == entry.pages)
+
+  expect list.index.map(entry => entry.term) == index_order.filter(term => wanted.has(term))
 
   var printed = Map<Text, List<Int>>(), term = ""
   for line in list.pages.flat_map(page => page.lines).filter(line => line.kind is :index) {
@@ -212,7 +318,10 @@ fn check_index(list: PriceList, seen: [SeenBottle], expected: [Expected], layout
 
 test "a printed list is true to the cellar" (
   wines: List<DrawnWine>,
-  field_uses: [Use; 5],
+  field_uses: [Use; 7],
+  outermost: Pick,
+  filters: DrawnFilters,
+  min_stock: Count,
   customer: Customer,
   width: Width,
   height: Height,
@@ -220,16 +329,22 @@ test "a printed list is true to the cellar" (
   var layout = Template {
     title: Label("Tarif"),
     customer,
-    index_by: ["name", "producer"],
+    min_stock,
+    index_by: ["name", "producer", "alcohol"],
     page: PageSize { width, lines: height },
   }
 
-  for at, name in usable {
-    if field_uses[at] is :grouped and layout.group_by.size < 4 { layout.group_by.push(name) }
-    if field_uses[at] is :described { layout.describe.push(name) }
+  for at, field_use in field_uses {
+    name: Name = Topic.all[(outermost + at) % Topic.all.size].name
+    if name == "name" { continue }
+    if field_use is :grouped and layout.group_by.size < 4 { layout.group_by.push(name) }
+    if field_use is :described { layout.describe.push(name) }
   }
 
-  (items, expected) = stock_cellar(wines, customer)
+  for topic, filter in filters { layout.filters[topic.name] = filter.as_sent(topic) }
+
+  (items, asked_for) = stock_cellar(wines, filters, layout)
+  expected = asked_for.filter(wanted => wanted.price is not none)
   list = price_list.make(items, layout, samples.schema()) catch price_list.PageTooShort(short) {
     // A refusal has to ask for just the height that's needed.
     layout.page.lines = short.lines_needed - 1
@@ -247,5 +362,12 @@ test "a printed list is true to the cellar" (
 
   seen = read_bottles(list)
   check_bottles(seen, expected, layout)
+  check_order(seen, expected, layout)
   check_index(list, seen, expected, layout)
+  expect list.unpriced == asked_for.filter(wanted => wanted.price is none).map(wanted => wanted.id)
+
+  // The plain text has the same lines, on the same pages.
+  sheets = list.plain_text().split('\u{c}').filter(sheet => sheet != "")
+  expect sheets.map(sheet => sheet.lines().join("|"))
+    == list.pages.map(page => page.lines.map(line => line.text).join("|"))
 }

@@ -27,6 +27,7 @@ pub fn schema() -> field.Schema {
     ("region", `{"order":["Champagne","Loire","Bourgogne"]}`),
     ("colour", `{}`),
     ("producer", `{}`),
+    ("alcohol", `{"kind":"number","suffix":"°"}`),
     ("size", `{"order":["Demie","75 cl","Magnum"]}`),
   ]
   field.Schema(defined.map(((name, body)) => (name, Frozen.of(json.decode<field.Field>(body)))))
