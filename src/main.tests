@@ -353,10 +353,18 @@ fn set_up_team(name: Str) -> access_test.Customer {
     expect clerk.get(path).status() == 200
   }
 
-  filters = `"filters":{"vintage":{"any_of":[2020],"none_of":[2021],"min":2000,"max":2030}}`
-  expect owner.put("/templates/spare", template_with(filters + `,"describe":["colour","size"]`))
-      .status()
-    == 200
+  // The access test makes up filters in pairs, with text and then with numbers. It takes their
+  // fields from these requests, so it needs a pair of each kind, in this order.
+  by_text = `{"any_of":["Loire"],"none_of":["Jura"]}`
+  by_number = `{"any_of":[12],"none_of":[13],"min":11,"max":14}`
+  for filters in [
+    `"region":` + by_text + `,"producer":` + by_text,
+    `"vintage":` + by_number + `,"alcohol":` + by_number,
+  ] {
+    body = template_with(`"describe":["colour","size"],"filters":{` + filters + "}")
+    expect owner.put("/templates/spare", body).status() == 200
+  }
+
   expect owner.delete("/templates/spare").status() == 204
 
   passwords =
