@@ -4,6 +4,7 @@ import tasks
 import server/access_test
 import server/request_search
 import server/scenarios { TestClient, anonymous, as_user, kill, start }
+import ./template { Customer }
 
 with scenarios
 
@@ -335,6 +336,110 @@ test "a list is refused if a bottle and its headings fit no page, and says what 
 
     expect owner.put("/templates/chr", body.replace("6", "7")).status() == 200
     expect owner.get("/lists/chr").int_at("pages.0.lines.size") == 7
+  })
+}
+
+test "a field can't be changed or removed from under a bottle's own detail" {
+  with_server(() => {
+    owner = open_cellar()
+    id = add_chablis(owner, 12)
+    expect owner.patch("/bottles/{id}", `{"details":{"alcohol":12.5}}`).status() == 200
+    expect owner.put("/fields/alcohol", `{"kind":"text"}`).status() == 409
+    expect owner.delete("/fields/alcohol").status() == 409
+
+    expect owner.patch("/bottles/{id}", `{"details":{"alcohol":null}}`).status() == 200
+    expect owner.delete("/fields/alcohol").status() == 204
+  })
+}
+
+test "a wine that doesn't exist has no bottles, and can't be given one" {
+  with_server(() => {
+    owner = open_cellar()
+    expect owner.get("/wines/lost/bottles").status() == 404
+    expect owner.post("/wines/lost/bottles", `{"size":"75 cl"}`).status() == 404
+  })
+}
+
+type Slot = Int where 0 <= it <= 2
+type WholeEuros = Int where 1 <= it <= 999
+type Change = Int where -3 <= it <= 3
+
+type Action =
+  | set_price(Slot, Customer, WholeEuros?)
+  | move_stock(Slot, Change)
+  | rename_wine(Slot)
+  | replace(Slot)
+  | crash
+
+type Actions = List<Action> where it.size <= 12
+
+data ModelBottle { id: Text, wine_id: Text, name: Text, stock: Int, prices: [Int?; 3] }
+
+fn add_model_bottle(client: TestClient, name: Str) -> ModelBottle {
+  wine_id = create(client, "/wines", json.object().put("name", name).finish())
+  body = `{"size":"Demie","stock":2,"prices":{"restaurant":1,"shop":2,"private":3}}`
+  id = create(client, "/wines/{wine_id}/bottles", body)
+  ModelBottle { id, wine_id, name, stock: 2, prices: [1, 2, 3] }
+}
+
+fn is_title(line: Str) -> Bool { line.starts_with("Tarif") or line.starts_with("-") }
+
+// Each wine has one bottle, so a list is a name and then a price, over and over.
+fn expect_list(client: TestClient, customer: Customer, model: [ModelBottle]) {
+  wanted = model
+    .sorted_by(bottle => bottle.name)
+    .filter(bottle => bottle.stock > 0)
+    .flat_map(bottle => match bottle.prices[Int(customer)] {
+      some(euros) => [bottle.name, "  NM, Demie  {euros},00 €"]
+      none => List<Text>()
+    })
+
+  (first_page, _) = client.get("/lists/{customer}/text").body.replace(".", "").cut('\u{c}')
+  expect first_page.lines().map(line => "{line}").filter(line => not is_title(line)) == wanted
+}
+
+test "whatever staff do, each customer's list agrees with a plain record of it" (actions: Actions) {
+  with_server(() => {
+    owner = open_cellar()
+    ann = hire(owner, "ann")
+    for customer in Customer.all {
+      body = json.object().put("title", "Tarif").put("customer", customer.name).finish()
+      expect owner.put("/templates/{customer}", body).status() == 200
+    }
+
+    var model = ["Anjou", "Brouilly", "Chinon"].map(name => add_model_bottle(ann, name))
+    for step, action in actions {
+      match action {
+        :set_price(slot, customer, euros) => {
+          price = if euros is some(amount) { "{amount}" } else { "null" }
+          body = `{"prices":{"` + customer.name + `":` + price + "}}"
+          expect ann.patch("/bottles/{model[slot].id}", body).status() == 200
+          model[slot].prices[Int(customer)] = euros
+        }
+        :move_stock(slot, change) => {
+          body = json.object().put("change", change).finish()
+          status = ann.post("/bottles/{model[slot].id}/stock", body).status()
+          expect status == if model[slot].stock + change < 0 { 409 } else { 200 }
+          if status == 200 { model[slot].stock += change }
+        }
+        :rename_wine(slot) => {
+          model[slot].name = "Volnay {10 + step}"
+          body = json.object().put("name", model[slot].name).finish()
+          expect ann.patch("/wines/{model[slot].wine_id}", body).status() == 200
+        }
+        :replace(slot) => {
+          expect ann.delete("/bottles/{model[slot].id}").status() == 204
+          model[slot] = add_model_bottle(ann, "Morgon {10 + step}")
+        }
+        :crash => {
+          kill()
+          start([])
+        }
+      }
+
+      expect model.all(bottle => ann.get("/bottles/{bottle.id}").int_at("stock") == bottle.stock)
+      for customer in Customer.all { expect_list(ann, customer, model) }
+    }
   })
 }
 
