@@ -8,6 +8,7 @@ import ./ordering
 import ./outline
 import ./paging { Line }
 import ./selection { Item }
+import ./typeset
 import ./wording
 
 pub data NumberedPage { number: Int, lines: List<Line> }
@@ -68,11 +69,10 @@ fn numbered(take pages: List<paging.Page>, layout: Template) -> List<NumberedPag
 }
 
 fn header(number: Int, layout: Template) -> List<Line> {
-  folio = "p. {number}"
   [
     Line {
       kind: :title,
-      text: unicode.pad_end(layout.title.words, layout.page.width - folio.size) + folio,
+      text: typeset.title_line(layout.title.words, "p. {number}", layout.page.width),
     },
     Line { kind: :title, text: "-".repeat(layout.page.width) },
   ]

@@ -1,7 +1,7 @@
 // Sets text in lines of a fixed width, and writes numbers as the French do.
-import unicode { display_width }
 import /src/cellar { Price }
 import /src/field { Field, Value }
+import ./columns { columns, joined_after_space, joined_by_space, width_of }
 
 // How much further in than its first line the rest of a wrapped text goes.
 const hang = 4
@@ -9,12 +9,20 @@ const hang = 4
 // Breaks text at its spaces, and inside a word only if that's too long for a line of its own.
 pub fn wrap(text: Str, indent: Size, width: Int) -> List<Text> {
   require indent + hang + 2 <= width  // The widest character takes two columns.
+  claim result.size > 0
+
+  // All that the proof knows of a character's width is that it has at most four bytes.
+  claim if indent + hang + 4 <= width {
+    every line in result { columns(line) <= width }
+  }
 
   margin = " ".repeat(indent + hang)
   var lines = List<Text>(), line = " ".repeat(indent)
   for at, word in text.words().list() {
+    invariant if indent + hang + 4 <= width { columns(line) <= width }
+
     if at > 0 {
-      if display_width("{line} {word}") <= width {
+      if width_of("{line} {word}") <= width {
         line += " {word}"
         continue
       }
@@ -22,13 +30,15 @@ pub fn wrap(text: Str, indent: Size, width: Int) -> List<Text> {
       lines.push(replace(edit line, margin))
     }
 
-    if display_width(line + word) <= width {
+    if width_of(line + word) <= width {
       line += word
       continue
     }
 
     for c in word.chars {
-      if display_width("{line}{c}") > width { lines.push(replace(edit line, margin)) }
+      invariant if indent + hang + 4 <= width { columns(line) <= width }
+
+      if width_of("{line}{c}") > width { lines.push(replace(edit line, margin)) }
       line.push_char(c)
     }
   }
@@ -38,17 +48,44 @@ pub fn wrap(text: Str, indent: Size, width: Int) -> List<Text> {
 
 // Wraps text, and has dots lead from its last line to `figure`, at the right margin.
 pub fn with_leader(text: Str, figure: Str, indent: Size, width: Int) -> List<Text> {
-  figure_width = display_width(figure)
+  claim result.size > 0 and result[result.size - 1].ends_with(" {figure}")
+  claim if indent + figure.size + 12 <= width {
+    every line in result { columns(line) <= width }
+  }
+
+  figure_width = width_of(figure)
   var lines = wrap(text, indent, width - figure_width - " .. ".size)
   edit last = lines[lines.size - 1]
-  if not last.is_blank() { last.push(' ') }
-  last += ".".repeat(width - display_width(last) - 1 - figure_width) + " {figure}"
+  proof joined_by_space(last, [])
+  if not (last.is_empty() or last.ends_with(" ")) { last.push(' ') }
+  dots = ".".repeat(width - width_of(last) - 1 - figure_width)
+  proof joined_after_space(last, dots)
+  proof joined_by_space(last.bytes + dots.bytes, figure)
+  last += "{dots} {figure}"
   lines
+}
+
+// Sets a title at the left margin and a page's number at the right. A template's title leaves room
+// for the number. If a later Unicode made a saved one too wide, its last words would be left off.
+pub fn title_line(title: Str, folio: Str, width: Int) -> Text {
+  claim result.ends_with(folio)
+  claim if folio.size + 9 <= width { columns(result) <= width }
+
+  start = copy wrap(title, 0, width - folio.size - 1)[0]
+  padding = " ".repeat(width - width_of(start) - 1 - folio.size)
+  proof joined_by_space(start, padding.bytes + folio.bytes)
+  "{start} {padding}{folio}"
 }
 
 // As in "1 250,00 €".
 pub fn price_text(price: Price) -> Text {
-  price.text().with_commas().replace(",", " ").replace(".", ",") + " €"
+  claim result.size <= 16
+
+  digits = price.text()
+  prove digits.size <= 10
+  grouped = digits.with_commas()
+  prove grouped.size <= 12
+  grouped.replace(",", " ").replace(".", ",") + " €"
 }
 
 pub fn value_text(value: Value, definition: Field) -> Text {
