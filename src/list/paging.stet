@@ -21,12 +21,27 @@ pub data Block { repeated: List<Line>, headings: List<Line>, body: List<Line> }
     every line in headings { not line.kind.is_content },
     every line in repeated { not line.kind.is_content }
 
-pub data Page { lines: List<Line> }
+// `blocks` are those that the lines come from.
+pub data Page { lines: List<Line>, blocks: ProofOnly<List<Block>> }
 
 spec fn content(lines: [Line]) -> [Line] { lines.filter(line => line.kind.is_content) }
 
 spec fn is_sound_page(lines: [Line], room: Int) -> Bool {
   0 < lines.size <= room and lines[lines.size - 1].kind is :bottle | :index
+}
+
+// A page has every line of its blocks. It only adds the first one's repeated headings, if there's
+// room for them, and a blank line before each later group.
+pub spec fn laid_out(blocks: [Block], room: Int) -> [Line] {
+  block = blocks.last() else return []
+  own = block.headings + block.body
+  if blocks.size == 1 {
+    return if block.repeated.size + own.size <= room { block.repeated + own } else { own }
+  }
+
+  above = laid_out(blocks[..blocks.size - 1], room)
+  starts_group = block.headings.size > 0 and block.headings[0].kind is :heading
+  if starts_group { above + [Line { kind: :blank, text: "" }] + own } else { above + own }
 }
 
 // Fills each page with as many blocks as fit in `room` lines.
@@ -37,11 +52,20 @@ pub fn paginate(blocks: [Block], room: Int) -> List<Page> {
   // No bottle is lost, repeated or moved at a page break.
   claim result.flat_map(page => content(page.lines)) == blocks.flat_map(block => block.body)
 
+  // Nor is a heading.
+  claim result.flat_map(page => page.blocks) == blocks
+  claim every page in result { page.lines == laid_out(page.blocks, room) }
+
   var pages = List<Page>(), lines = List<Line>()
+  spec var first = 0
   for at, block in blocks {
     invariant lines.is_empty() or is_sound_page(lines, room)
     invariant pages.flat_map(page => content(page.lines)) + content(lines)
       == blocks[..at].flat_map(done => done.body)
+    invariant 0 <= first <= at and lines.is_empty() == (first == at)
+    invariant pages.flat_map(page => page.blocks) == blocks[..first]
+    invariant lines == laid_out(blocks[first..at], room)
+    invariant every page in pages { page.lines == laid_out(page.blocks, room) }
 
     further_down = block.further_down()
     if lines.is_empty() {
@@ -49,12 +73,16 @@ pub fn paginate(blocks: [Block], room: Int) -> List<Page> {
     } else if lines.size + further_down.size <= room {
       lines.append(further_down)
     } else {
-      pages.push(Page { lines })
+      pages.push(Page { lines, blocks: proof_only(blocks[first..at]) })
+      spec first = at
       lines = block.at_top(room)
     }
   }
 
-  if not lines.is_empty() { pages.push(Page { lines }) }
+  if not lines.is_empty() {
+    pages.push(Page { lines, blocks: proof_only(blocks[first..]) })
+  }
+
   pages
 }
 
