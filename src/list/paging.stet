@@ -1,4 +1,7 @@
 // Breaks a list's lines into pages.
+import json { Json }
+import ./outline { Heading }
+import ./reading { read_from_top, repeats_truly, unbroken }
 
 // A `heading` is a group's or the index's. A wine's line is a heading too, over its bottles.
 pub table Kind | is_content: Bool {
@@ -10,8 +13,19 @@ pub table Kind | is_content: Bool {
   index        | true
 }
 
-// Of a bottle's lines, the one with its price has its id.
-pub data Line { kind: Kind, text: Text, bottle_id: Text? = none }
+// A heading, and how many others it's beneath.
+pub data Placed { heading: Frozen<Heading>, depth: Size }
+
+// Of a bottle's lines, the one with its price has its id. Each line of a group's or a wine's
+// heading `states` that heading.
+pub data Line {
+  kind: Kind,
+  text: Text,
+  bottle_id: Text? = none,
+  states: ProofOnly<Placed?> = proof_only(none),
+}
+
+pub Line is Json { skip states }
 
 // Lines that have to be on one page: a `body`, and the `headings` that start at it. `repeated` has
 // the headings that started earlier, for when the block is first on its page.
@@ -55,6 +69,13 @@ pub fn paginate(blocks: [Block], room: Int) -> List<Page> {
   // Nor is a heading.
   claim result.flat_map(page => page.blocks) == blocks
   claim every page in result { page.lines == laid_out(page.blocks, room) }
+
+  // No break puts a bottle under other headings than it would have had.
+  claim if repeats_truly(blocks) {
+    read_from_top(result.flat_map(page => page.lines)) == read_from_top(unbroken(blocks))
+  } by {
+    reading.pages_read_unbroken(result, room)
+  }
 
   var pages = List<Page>(), lines = List<Line>()
   spec var first = 0

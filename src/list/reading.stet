@@ -1,0 +1,96 @@
+// How a customer reads a list, for claims to use. Going down the lines, a heading holds until the
+// next one that's as far out, and each price is taken to be under the headings that hold there.
+import ./outline { Heading }
+import ./paging { Block, Line }
+
+// A line with a price, and the headings that it's read under, outermost first.
+pub spec data Sighting { line: Line, headings: List<Frozen<Heading>> }
+
+pub spec data Reading { open: List<Frozen<Heading>>, seen: List<Sighting> }
+
+pub spec fn read_from_top(lines: [Line]) -> Reading { Reading { open: [], seen: [] }.after(lines) }
+
+pub spec fn Reading.after(self, lines: [Line]) -> Reading {
+  line = lines.last() else return self
+  before = @after(lines[..lines.size - 1])
+  if line.bottle_id is not none {
+    Reading { ..before, seen: before.seen + [Sighting { line, headings: before.open }] }
+  } else if line.states is some(placed) {
+    Reading { ..before, open: before.open.first_items(placed.depth) + [placed.heading] }
+  } else {
+    before
+  }
+}
+
+// Such a line changes nothing for a reader.
+pub spec fn is_plain(line: Line) -> Bool { line.bottle_id is none and line.states is none }
+
+// The lines that the blocks would make on one endless page.
+pub spec fn unbroken(blocks: [Block]) -> [Line] {
+  blocks.flat_map(block => block.headings + block.body)
+}
+
+// Whether each block's repeated headings only tell a reader what they already know.
+pub spec fn repeats_truly(blocks: [Block]) -> Bool {
+  block = blocks.last() else return true
+  earlier = blocks[..blocks.size - 1]
+  so_far = read_from_top(unbroken(earlier))
+  repeats_truly(earlier)
+    and so_far.after(block.repeated).after(block.headings) == so_far.after(block.headings)
+}
+
+pub proof fn reads_on(start: Reading, first: [Line], second: [Line]) {
+  claim start.after(first + second) == start.after(first).after(second)
+  decreases second.size
+
+  if second.size > 0 { reads_on(start, first, second[..second.size - 1]) }
+}
+
+pub proof fn skips_plain(start: Reading, lines: [Line]) {
+  require every line in lines { is_plain(line) }
+  claim start.after(lines) == start
+}
+
+// A page reads as its blocks would have without the break.
+proof fn page_reads_unbroken(earlier: [Block], blocks: [Block], room: Int) {
+  require repeats_truly(earlier + blocks)
+  claim repeats_truly(earlier)
+  claim read_from_top(unbroken(earlier)).after(paging.laid_out(blocks, room))
+    == read_from_top(unbroken(earlier + blocks))
+  decreases blocks.size
+
+  if blocks.last() is some(block) {
+    above = blocks[..blocks.size - 1]
+    prove (earlier + blocks)[..(earlier + blocks).size - 1] == earlier + above
+    page_reads_unbroken(earlier, above, room)
+    start = read_from_top(unbroken(earlier))
+    so_far = read_from_top(unbroken(earlier + above))
+    own = block.headings + block.body
+    blank = [Line { kind: :blank, text: "" }]
+    prove unbroken(earlier + blocks) == unbroken(earlier + above) + own
+    reads_on(Reading { open: [], seen: [] }, unbroken(earlier + above), own)
+    reads_on(so_far, block.repeated, own)
+    reads_on(so_far, block.headings, block.body)
+    reads_on(so_far.after(block.repeated), block.headings, block.body)
+    reads_on(start, paging.laid_out(above, room), own)
+    reads_on(start, paging.laid_out(above, room), blank)
+    reads_on(start, paging.laid_out(above, room) + blank, own)
+    skips_plain(so_far, blank)
+  }
+}
+
+// No page break changes which headings a price is read under.
+pub proof fn pages_read_unbroken(pages: [paging.Page], room: Int) {
+  require every page in pages { page.lines == paging.laid_out(page.blocks, room) }
+  require repeats_truly(pages.flat_map(page => page.blocks))
+  claim read_from_top(pages.flat_map(page => page.lines))
+    == read_from_top(unbroken(pages.flat_map(page => page.blocks)))
+  decreases pages.size
+
+  if pages.last() is some(last) {
+    earlier = pages[..pages.size - 1]
+    page_reads_unbroken(earlier.flat_map(page => page.blocks), last.blocks, room)
+    pages_read_unbroken(earlier, room)
+    reads_on(Reading { open: [], seen: [] }, earlier.flat_map(page => page.lines), last.lines)
+  }
+}
