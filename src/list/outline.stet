@@ -13,13 +13,27 @@ pub data Heading { subject: Subject, details: List<Detail> }
 // A bottle, and the headings that it's beneath, from the outermost down to its wine's.
 pub data Entry { offer: Offer, headings: List<Frozen<Heading>> }
 
-spec fn is_true_of(heading: Heading, item: Item) -> Bool {
+pub spec fn is_true_of(heading: Heading, item: Item) -> Bool {
   is_about_item = match heading.subject {
     :group(name, value) => item.values.get(name) == value
     :wine(id, name) => item.wine_id == id and item.values.get("name") == name
   }
 
   is_about_item and every detail in heading.details { item.values.get(detail.name) == detail.value }
+}
+
+// Whether there's a heading for each field that the template groups by, and then one for the wine.
+pub spec fn has_every_level(headings: [Frozen<Heading>], layout: Template) -> Bool {
+  headings.size == layout.group_by.size + 1 and follows_levels(headings, layout)
+}
+
+spec fn follows_levels(headings: [Frozen<Heading>], layout: Template) -> Bool {
+  headings.size <= layout.group_by.size + 1 and every depth, heading in headings {
+    match heading.subject {
+      :group(name, _) => layout.group_by.get(depth) == name
+      :wine(_, _) => depth == layout.group_by.size
+    }
+  }
 }
 
 spec fn mentions(heading: Heading, name: Text) -> Bool {
@@ -34,6 +48,8 @@ pub fn entries(offers: [Offer], layout: Template) -> List<Entry> {
     every heading in entry.headings { is_true_of(heading, entry.offer.item) }
   }
 
+  claim every entry in result { has_every_level(entry.headings, layout) }
+
   entries_beneath([], offers, layout)
 }
 
@@ -42,11 +58,13 @@ fn entries_beneath(above: [Frozen<Heading>], offers: [Offer], layout: Template) 
     every heading in above { is_true_of(heading, offer.item) }
   }
 
+  proved require follows_levels(above, layout)
   claim identical(result.map(entry => entry.offer), offers)
   claim every entry in result {
     every heading in entry.headings { is_true_of(heading, entry.offer.item) }
   }
 
+  claim every entry in result { has_every_level(entry.headings, layout) }
   claim terminates
   decreases layout.group_by.size + 1 - above.size
 

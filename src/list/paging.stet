@@ -107,6 +107,8 @@ pub fn paginate(blocks: [Block], room: Int) -> List<Page> {
   pages
 }
 
+pub spec fn Block.lines(self) -> [Line] { @repeated + @headings + @body }
+
 pub fn Block.height(self) -> Int { @headings.size + @body.size }
 
 // The repeated headings give way if the page has no room for them.

@@ -94,3 +94,98 @@ pub proof fn pages_read_unbroken(pages: [paging.Page], room: Int) {
     reads_on(Reading { open: [], seen: [] }, earlier.flat_map(page => page.lines), last.lines)
   }
 }
+
+// Whether these lines print one heading, and nothing else.
+pub spec fn is_heading(lines: [Line], heading: Frozen<Heading>, depth: Int) -> Bool {
+  lines.size > 0 and every line in lines {
+    line.bottle_id is none
+      and line.states is some(placed)
+      and placed.heading == heading
+      and placed.depth == depth
+  }
+}
+
+// Whether these lines open `headings` beneath the first `depth` that were open, whatever those
+// were.
+pub spec fn opens(lines: [Line], headings: [Frozen<Heading>], depth: Int) -> Bool {
+  if headings.is_empty() { return lines.is_empty() }
+  every start: Reading {
+    if 0 <= depth <= start.open.size {
+      start.after(lines) == Reading { ..start, open: start.open[..depth] + headings }
+    }
+  }
+}
+
+proof fn reads_heading(start: Reading, lines: [Line], heading: Frozen<Heading>, depth: Int) {
+  require is_heading(lines, heading, depth), 0 <= depth <= start.open.size
+  claim start.after(lines) == Reading { ..start, open: start.open[..depth] + [heading] }
+  decreases lines.size
+
+  if lines.size > 1 {
+    reads_heading(start, lines[..lines.size - 1], heading, depth)
+  }
+}
+
+pub proof fn opens_one_more(
+  lines: [Line],
+  headings: [Frozen<Heading>],
+  depth: Int,
+  more: [Line],
+  heading: Frozen<Heading>,
+) {
+  require opens(lines, headings, depth), is_heading(more, heading, depth + headings.size)
+  claim opens(lines + more, headings + [heading], depth)
+
+  prove every start: Reading {
+    if 0 <= depth <= start.open.size {
+      start.after(lines + more)
+        == Reading { ..start, open: start.open[..depth] + (headings + [heading]) }
+    }
+  } by {
+    reads_on(start, lines, more)
+    reads_heading(start.after(lines), more, heading, depth + headings.size)
+  }
+}
+
+// Whether a bottle's lines end with the one that has its id.
+pub spec fn is_body(lines: [Line]) -> Bool {
+  lines.size > 0
+    and lines[lines.size - 1].bottle_id is not none
+    and every line in lines[..lines.size - 1] { is_plain(line) }
+}
+
+// Whether a block puts its bottle under `headings`, if it follows one whose first `kept` headings
+// are the same.
+pub spec fn is_block_under(block: Block, headings: [Frozen<Heading>], kept: Int) -> Bool {
+  0 <= kept <= headings.size
+    and opens(block.repeated, headings[..kept], 0)
+    and opens(block.headings, headings[kept..], kept)
+    and is_body(block.body)
+}
+
+pub proof fn reads_one_more(blocks: [Block], block: Block, headings: [Frozen<Heading>], kept: Int) {
+  spec before = read_from_top(unbroken(blocks))
+
+  require repeats_truly(blocks), is_block_under(block, headings, kept)
+  require kept <= before.open.size and before.open[..kept] == headings[..kept]
+  require kept < headings.size or kept == before.open.size
+
+  claim repeats_truly(blocks + [block])
+  claim read_from_top(unbroken(blocks + [block])) == Reading {
+    open: headings,
+    seen: before.seen + [Sighting { line: block.body[block.body.size - 1], headings }],
+  }
+
+  claim read_from_top(block.repeated + block.headings).open == headings
+
+  top = Reading { open: [], seen: [] }
+  headed = Reading { ..before, open: headings }
+  prove headings[..kept] + headings[kept..] == headings
+  prove before.after(block.headings) == headed
+  prove before.after(block.repeated).after(block.headings) == headed
+  prove unbroken(blocks + [block]) == unbroken(blocks) + (block.headings + block.body)
+  reads_on(top, unbroken(blocks), block.headings + block.body)
+  reads_on(before, block.headings, block.body)
+  reads_on(top, block.repeated, block.headings)
+  skips_plain(headed, block.body[..block.body.size - 1])
+}

@@ -48,9 +48,10 @@ pub fn wrap(text: Str, indent: Size, width: Int) -> List<Text> {
 
 // Wraps text, and has dots lead from its last line to `figure`, at the right margin.
 pub fn with_leader(text: Str, figure: Str, indent: Size, width: Int) -> List<Text> {
-  claim result.size > 0 and result[result.size - 1].ends_with(" {figure}")
+  claim result.size > 0
   claim if indent + figure.size + 12 <= width {
-    every line in result { columns(line) <= width }
+    result[result.size - 1].bytes.ends_with(". ".bytes + figure.bytes)
+      and every line in result { columns(line) <= width }
   }
 
   figure_width = width_of(figure)

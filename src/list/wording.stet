@@ -1,8 +1,12 @@
 // Turns a list's outline into lines of text.
+import /src/cellar { Price }
 import /src/field { Schema }
 import /src/template { Template }
+import ./columns { columns }
 import ./outline { Detail, Entry, Heading }
-import ./paging { Block, Kind, Line }
+import ./paging { Block, Kind, Line, Placed }
+import ./reading { is_body, is_heading, opens, read_from_top, repeats_truly, unbroken }
+import ./selection { Offer }
 import ./typeset
 
 const indent_per_level = 2
@@ -12,38 +16,126 @@ pub const continued = " (suite)"
 // A heading that's already been printed, with the lines that repeat it at the top of a page.
 data OpenHeading { heading: Frozen<Heading>, repeat: List<Line> }
 
+// Whether dots lead to this price at the end of a line.
+pub spec fn shows_price(line: Line, price: Price) -> Bool {
+  line.text.bytes.ends_with(". ".bytes + typeset.price_text(price).bytes)
+}
+
+pub spec fn is_line_for(line: Line, offer: Offer) -> Bool {
+  line.bottle_id == offer.item.bottle_id and shows_price(line, offer.price)
+}
+
+pub spec fn all_fit(lines: [Line], width: Int) -> Bool {
+  every line in lines { columns(line.text) <= width }
+}
+
+spec fn reads_as(blocks: [Block], entries: [Entry]) -> Bool {
+  seen = read_from_top(unbroken(blocks)).seen
+  seen.size == entries.size and every at, entry in entries {
+    is_line_for(seen[at].line, entry.offer) and seen[at].headings == entry.headings
+  }
+}
+
 // Returns a block for each entry.
 pub fn blocks(entries: [Entry], layout: Template, schema: Schema) -> List<Block> {
+  proved require every entry in entries { entry.headings.size == layout.group_by.size + 1 }
+
+  // Read in order, the blocks show each entry at its price, under just its own headings.
+  claim reads_as(result, entries) and repeats_truly(result)
+
+  // A page that starts at a block and repeats its headings has them all.
+  claim result.size == entries.size and every at, block in result {
+    read_from_top(block.repeated + block.headings).open == entries[at].headings
+  }
+
+  claim every block in result { all_fit(block.lines(), layout.page.width) }
+
   var found = List<Block>(), open = List<OpenHeading>()
-  for entry in entries {
+  for done, entry in entries {
+    invariant reads_as(found, entries[..done]) and repeats_truly(found)
+    invariant found.size == done and every at, block in found {
+      read_from_top(block.repeated + block.headings).open == entries[at].headings
+    }
+
+    invariant every block in found { all_fit(block.lines(), layout.page.width) }
+    invariant open.size <= layout.group_by.size + 1
+    invariant open.map(earlier => earlier.heading) == read_from_top(unbroken(found)).open
+    invariant are_repeats(open, layout.page.width)
+
     var kept = 0
-    while kept < open.size and open[kept].heading == entry.headings[kept] { kept += 1 }
+    while kept < open.size and open[kept].heading == entry.headings[kept] {
+      invariant 0 <= kept <= open.size
+      invariant every at in 0..kept { open[at].heading == entry.headings[at] }
+
+      kept += 1
+    }
+
+    prove read_from_top(unbroken(found)).open[..kept] == entry.headings[..kept]
     open.truncate(kept)
+    prove open.map(earlier => earlier.heading) == entry.headings[..kept]
     repeated = open.flat_map(earlier => earlier.repeat)
+    proof repeats_open(open, layout.page.width)
 
     var headings = List<Line>()
     for depth in kept..entry.headings.size {
+      invariant opens(headings, entry.headings[kept..depth], kept)
+      invariant all_fit(headings, layout.page.width)
+      invariant open.map(earlier => earlier.heading) == entry.headings[..depth]
+      invariant are_repeats(open, layout.page.width)
+
       heading = entry.headings[depth]
-      headings.append(heading_lines(heading, "", depth, layout, schema))
+      lines = heading_lines(heading, "", depth, layout, schema)
+      proof reading.opens_one_more(headings, entry.headings[kept..depth], kept, lines, heading)
+      headings.append(lines)
       open.push(OpenHeading {
         heading,
         repeat: heading_lines(heading, continued, depth, layout, schema),
       })
     }
 
-    found.push(Block { repeated, headings, body: bottle_lines(entry, layout, schema) })
+    block = Block { repeated, headings, body: bottle_lines(entry, layout, schema) }
+    proof reading.reads_one_more(found, block, entry.headings, kept)
+    found.push(block)
   }
 
   found
 }
 
+spec fn are_repeats(open: [OpenHeading], width: Int) -> Bool {
+  every depth, earlier in open {
+    is_heading(earlier.repeat, earlier.heading, depth) and all_fit(earlier.repeat, width)
+  }
+}
+
+proof fn repeats_open(open: [OpenHeading], width: Int) {
+  require are_repeats(open, width)
+  claim opens(open.flat_map(earlier => earlier.repeat), open.map(earlier => earlier.heading), 0)
+  claim all_fit(open.flat_map(earlier => earlier.repeat), width)
+  decreases open.size
+
+  if open.last() is some(last) {
+    outer = open[..open.size - 1]
+    repeats_open(outer, width)
+    reading.opens_one_more(
+      outer.flat_map(earlier => earlier.repeat),
+      outer.map(earlier => earlier.heading),
+      0,
+      last.repeat,
+      last.heading,
+    )
+  }
+}
+
 fn heading_lines(
-  heading: Heading,
+  heading: Frozen<Heading>,
   remark: Str,
   depth: Size,
   layout: Template,
   schema: Schema,
 ) -> List<Line> {
+  claim is_heading(result, heading, depth)
+  claim if depth <= 4 { all_fit(result, layout.page.width) }
+
   (kind, name, value) = match heading.subject {
     :group(grouped, shared) => (Kind.heading, grouped, shared)
     :wine(_, wine_name) => (Kind.wine, "name", wine_name)
@@ -56,11 +148,16 @@ fn heading_lines(
   }
 
   if not heading.details.is_empty() { text += " — {details_text(heading.details, schema)}" }
+  states: ProofOnly<Placed?> = proof_only(Placed { heading, depth })
   typeset.wrap(text + remark, depth * indent_per_level, layout.page.width)
-    .map(row => Line { kind, text: row })
+    .map(row => Line { kind, text: row, states })
 }
 
 fn bottle_lines(entry: Entry, layout: Template, schema: Schema) -> List<Line> {
+  proved require entry.headings.size <= 5
+  claim is_body(result) and is_line_for(result[result.size - 1], entry.offer)
+  claim all_fit(result, layout.page.width)
+
   rows = typeset.with_leader(
     details_text(entry.own_details(layout), schema),
     typeset.price_text(entry.offer.price),
