@@ -3,7 +3,8 @@ import text_search
 import /src/field { Schema }
 import /src/template { Template }
 import ./paging { Block, Line, Page }
-import ./selection { Offer }
+import ./reading
+import ./selection { Item, Offer }
 import ./typeset
 import ./wording
 
@@ -11,31 +12,138 @@ const title = "Index"
 
 pub data IndexEntry { term: Text, pages: List<Int> }
 
+pub spec fn has_term(item: Item, term: Text, layout: Template, schema: Schema) -> Bool {
+  any name in layout.index_by { prints_as(item, name, term, schema) }
+}
+
+spec fn prints_as(item: Item, name: Text, term: Text, schema: Schema) -> Bool {
+  item.values.get(name) is some(value)
+    and schema.fields.get(name) is some(definition)
+    and typeset.value_text(value, definition) == term
+}
+
+pub spec fn is_cited(index: [IndexEntry], term: Text, number: Int) -> Bool {
+  any entry in index { entry.term == term and entry.pages.has(number) }
+}
+
+// Whether each term has one entry, whose pages are in order with none repeated.
+pub spec fn is_tidy(index: [IndexEntry]) -> Bool {
+  index.all_distinct(entry => entry.term) and every entry in index { is_rising(entry.pages) }
+}
+
+spec fn is_rising(numbers: [Int]) -> Bool {
+  numbers.size > 0 and every at in 1..numbers.size { numbers[at - 1] < numbers[at] }
+}
+
+// Whether these lines have the price of a bottle that has the term.
+pub spec fn is_on(
+  lines: [Line],
+  term: Text,
+  offers: [Offer],
+  layout: Template,
+  schema: Schema,
+) -> Bool {
+  any line in lines {
+    any offer in offers {
+      line.bottle_id == offer.item.bottle_id and has_term(offer.item, term, layout, schema)
+    }
+  }
+}
+
 pub fn entries(
   pages: [Page],
   offers: [Offer],
   layout: Template,
   schema: Schema,
 ) -> List<IndexEntry> {
-  terms_by_bottle = Map.of(offers, offer => (offer.item.bottle_id, terms_of(offer, layout, schema)))
-  terms_by_page = pages.map(page => {
-    ids = page.lines.filter_map(line => line.bottle_id)
-    ids.flat_map(id => terms_by_bottle.get(id) else panic("only offers are printed"))
-  })
+  proved require offers.all_distinct(offer => offer.item.bottle_id)
+  claim is_tidy(result)
+  claim every term: Text {
+    every number: Int {
+      is_cited(result, term, number)
+        == (1 <= number <= pages.size
+          and is_on(pages[number - 1].lines, term, offers, layout, schema))
+    }
+  }
 
-  pages_by_term(terms_by_page)
+  terms_by_bottle = Map.of(offers, offer => (offer.item.bottle_id, terms_of(offer, layout, schema)))
+  prove every offer in offers {
+    terms_by_bottle.get(offer.item.bottle_id) is some(terms) and every term: Text {
+      terms.has(term) == has_term(offer.item, term, layout, schema)
+    }
+  }
+
+  prove every id, _ in terms_by_bottle {
+    any offer in offers { offer.item.bottle_id == id }
+  }
+
+  var terms_by_page = List<List<Text>>()
+  for done, page in pages {
+    invariant terms_by_page.size == done and every at, terms in terms_by_page {
+      every term: Text {
+        terms.has(term) == is_on(pages[at].lines, term, offers, layout, schema)
+      }
+    }
+
+    terms = terms_in(page.lines, terms_by_bottle)
+    prove every term: Text {
+      terms.has(term) == is_on(page.lines, term, offers, layout, schema)
+    }
+
+    terms_by_page.push(terms)
+  }
+
+  in_order(pages_by_term(terms_by_page))
+}
+
+fn terms_of(offer: Offer, layout: Template, schema: Schema) -> List<Text> {
+  claim every term: Text {
+    result.has(term) == has_term(offer.item, term, layout, schema)
+  }
+
+  var terms = List<Text>()
+  for at, name in layout.index_by {
+    invariant every term: Text {
+      terms.has(term)
+        == any earlier in layout.index_by[..at] { prints_as(offer.item, earlier, term, schema) }
+    }
+
+    if offer.item.values.get(name) is some(value) {
+      terms.push(typeset.value_text(value, schema.field(name)))
+    }
+  }
+
+  terms
+}
+
+fn terms_in(lines: [Line], terms_by_bottle: Map<Text, List<Text>>) -> List<Text> {
+  claim every term: Text {
+    result.has(term) == any line in lines {
+      line.bottle_id is some(id) and terms_by_bottle.get(id) is some(terms) and terms.has(term)
+    }
+  }
+
+  ids = lines.filter_map(line => line.bottle_id)
+  ids.flat_map(id => terms_by_bottle.get(id) else panic("only offers are printed"))
+}
+
+fn in_order(index: Map<Text, List<Int>>) -> List<IndexEntry> {
+  claim if every _, numbers in index { is_rising(numbers) } { is_tidy(result) }
+  claim every term: Text {
+    every number: Int { is_cited(result, term, number) == cites(index, term, number) }
+  }
+
+  index
     .map((term, numbers) => IndexEntry { term, pages: numbers })
     .sorted_by(entry => (text_search.fold(entry.term), entry.term))
 }
 
-fn terms_of(offer: Offer, layout: Template, schema: Schema) -> List<Text> {
-  layout.index_by.filter_map(
-    name => typeset.value_text(try offer.item.values.get(name), schema.field(name))
-  )
-}
-
 spec fn cites(index: Map<Text, List<Int>>, term: Text, number: Int) -> Bool {
   index.get(term) is some(numbers) and numbers.has(number)
+}
+
+spec fn rises_to(index: Map<Text, List<Int>>, last: Int) -> Bool {
+  every _, numbers in index { is_rising(numbers) and numbers[numbers.size - 1] <= last }
 }
 
 fn pages_by_term(terms_by_page: [List<Text>]) -> Map<Text, List<Int>> {
@@ -46,13 +154,20 @@ fn pages_by_term(terms_by_page: [List<Text>]) -> Map<Text, List<Int>> {
     }
   }
 
+  claim rises_to(result, terms_by_page.size)
+
   var index = Map<Text, List<Int>>()
-  for at, terms in terms_by_page { add_page(edit index, terms, at + 1) }
+  for at, terms in terms_by_page {
+    invariant rises_to(index, at)
+
+    add_page(edit index, terms, at + 1)
+  }
 
   index
 }
 
 fn add_page(edit index: Map<Text, List<Int>>, terms: [Text], page: Int) {
+  claim if rises_to(old index, page - 1) { rises_to(index, page) }
   claim every term: Text {
     every number: Int {
       cites(index, term, number)
@@ -61,6 +176,7 @@ fn add_page(edit index: Map<Text, List<Int>>, terms: [Text], page: Int) {
   }
 
   for at, found in terms {
+    invariant if rises_to(old index, page - 1) { rises_to(index, page) }
     invariant every term: Text {
       every number: Int {
         cites(index, term, number)
@@ -73,12 +189,25 @@ fn add_page(edit index: Map<Text, List<Int>>, terms: [Text], page: Int) {
   }
 }
 
+pub spec fn is_index_block(block: Block, width: Int, room: Int) -> Bool {
+  block.headings.size + block.body.size <= room
+    and wording.all_fit(block.lines(), width)
+    and every line in block.lines() { reading.is_plain(line) }
+}
+
 // An entry stays on one page, unless it's longer than a page.
 pub fn blocks(index: [IndexEntry], width: Int, room: Int) -> List<Block> {
+  proved require width >= 40 and room >= 2
+  claim every block in result { is_index_block(block, width, room) }
+
   var found = List<Block>()
   for entry in index {
+    invariant every block in found { is_index_block(block, width, room) }
+
     rows = typeset.wrap("{entry.term} : {page_ranges(entry.pages)}", 2, width)
     for part in rows.chunks(room - 1) {
+      invariant every block in found { is_index_block(block, width, room) }
+
       body = part.map(text => Line { kind: :index, text })
       found.push(
         if found.is_empty() {
@@ -99,12 +228,30 @@ pub fn blocks(index: [IndexEntry], width: Int, room: Int) -> List<Block> {
 
 // As in "2, 5-7".
 fn page_ranges(numbers: [Int]) -> Text {
-  var ranges = List<Text>(), start = 0
-  for at, number in numbers {
-    if numbers.get(at + 1) == number + 1 { continue }
-    ranges.push(if start == at { "{number}" } else { "{numbers[start]}-{number}" })
-    start = at + 1
+  runs(numbers)
+    .map(run => if run.first == run.last { "{run.first}" } else { "{run.first}-{run.last}" })
+    .join(", ")
+}
+
+data Run { first: Int, last: Int }
+
+spec fn covers(found: [Run], number: Int) -> Bool {
+  any run in found { run.first <= number <= run.last }
+}
+
+fn runs(numbers: [Int]) -> List<Run> {
+  claim every number: Int { covers(result, number) == numbers.has(number) }
+
+  var found = List<Run>()
+  for at, next in numbers {
+    invariant every number: Int { covers(found, number) == numbers[..at].has(number) }
+
+    if found.last() is some(run) and run.first <= run.last and run.last + 1 == next {
+      found[found.size - 1].last = next
+    } else {
+      found.push(Run { first: next, last: next })
+    }
   }
 
-  ranges.join(", ")
+  found
 }

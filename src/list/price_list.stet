@@ -29,6 +29,8 @@ pub data PageTooShort { bottle_id: Text, lines_needed: Int }
 const header_height = 2
 
 pub fn make(items: [Item], layout: Template, schema: Schema) -> PriceList {
+  proved require items.all_distinct(item => item.bottle_id)
+
   var offers = selection.offers(items, layout)
   ordering.sort(edit offers, layout, schema)
   blocks = wording.blocks(outline.entries(offers, layout), layout, schema)

@@ -34,12 +34,22 @@ fn as_text(_: Worker, request: Request, name: Name) -> Response {
 
 fn make(state: State, name: Str) -> PriceList {
   layout = error.found(state.templates.get(name))
-  items = state.bottles.all().map(row => {
-    bottle = row.value()
-    Item(row.key(), bottle, state.wines.get(bottle.wine_id) else panic("every bottle has its wine"))
-  })
+  price_list.make(all_items(state), layout, state.schema())
+}
 
-  price_list.make(items, layout, state.schema())
+fn all_items(state: State) -> List<Item> {
+  spec rows = state.bottles.entries()
+  claim result.all_distinct(item => item.bottle_id)
+  claim result.size == rows.size and every at, (id, bottle) in rows {
+    result[at].bottle_id == id
+      and state.wines.row(bottle.wine_id) is some(wine)
+      and selection.is_item_for(result[at], bottle, wine)
+  }
+
+  state.bottles.all().keys().map(id => {
+    bottle = state.bottles.get(id) else panic("its key was just read")
+    Item(id, bottle, state.wines.get(bottle.wine_id) else panic("every bottle has its wine"))
+  })
 }
 
 data Refusal is Json { error: Text, message: Text, bottle_id: Text, lines_needed: Int }
