@@ -39,13 +39,13 @@ spec fn is_rising(numbers: [Int]) -> Bool {
 pub spec fn is_on(
   lines: [Line],
   term: Text,
-  offers: [Offer],
+  items: [Item],
   layout: Template,
   schema: Schema,
 ) -> Bool {
   any line in lines {
-    any offer in offers {
-      line.bottle_id == offer.item.bottle_id and has_term(offer.item, term, layout, schema)
+    any item in items {
+      line.bottle_id == item.bottle_id and has_term(item, term, layout, schema)
     }
   }
 }
@@ -56,13 +56,14 @@ pub fn entries(
   layout: Template,
   schema: Schema,
 ) -> List<IndexEntry> {
+  spec items = offers.map(offer => offer.item)
   proved require offers.all_distinct(offer => offer.item.bottle_id)
   claim is_tidy(result)
   claim every term: Text {
     every number: Int {
       is_cited(result, term, number)
         == (1 <= number <= pages.size
-          and is_on(pages[number - 1].lines, term, offers, layout, schema))
+          and is_on(pages[number - 1].lines, term, items, layout, schema))
     }
   }
 
@@ -81,13 +82,13 @@ pub fn entries(
   for done, page in pages {
     invariant terms_by_page.size == done and every at, terms in terms_by_page {
       every term: Text {
-        terms.has(term) == is_on(pages[at].lines, term, offers, layout, schema)
+        terms.has(term) == is_on(pages[at].lines, term, items, layout, schema)
       }
     }
 
     terms = terms_in(page.lines, terms_by_bottle)
     prove every term: Text {
-      terms.has(term) == is_on(page.lines, term, offers, layout, schema)
+      terms.has(term) == is_on(page.lines, term, items, layout, schema)
     }
 
     terms_by_page.push(terms)

@@ -61,6 +61,7 @@ pub spec fn laid_out(blocks: [Block], room: Int) -> [Line] {
 // Fills each page with as many blocks as fit in `room` lines.
 pub fn paginate(blocks: [Block], room: Int) -> List<Page> {
   require every block in blocks { block.headings.size + block.body.size <= room }
+  proved require every block in blocks { block.headings.size + block.body.size <= room }
   claim every page in result { is_sound_page(page.lines, room) }
 
   // No bottle is lost, repeated or moved at a page break.

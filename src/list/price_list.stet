@@ -1,15 +1,18 @@
 // Makes a whole price list, by way of the other modules in this folder.
 import json { Json }
-import unicode
 import /src/field { Schema }
-import /src/template { Customer, Template }
+import /src/template { Customer, PageSize, Template }
+import ./columns { columns }
 import ./index { IndexEntry }
 import ./ordering
-import ./outline
-import ./paging { Line }
-import ./selection { Item }
+import ./outline { Entry }
+import ./paging { Block, Line, Page }
+import ./reading { Sighting, is_plain, read_from_top }
+import ./selection { Item, Offer }
 import ./typeset
 import ./wording
+
+part proofs/price_list
 
 pub data NumberedPage { number: Int, lines: List<Line> }
 
@@ -28,12 +31,81 @@ pub data PageTooShort { bottle_id: Text, lines_needed: Int }
 // The title, and a rule beneath it.
 const header_height = 2
 
+spec fn lines_of(pages: [NumberedPage]) -> [Line] { pages.flat_map(page => page.lines) }
+
+// Whether a line shows an item at its customer's price, under headings that are true of it.
+spec fn is_true_to(seen: Sighting, item: Item, layout: Template) -> Bool {
+  selection.price_meant(item, layout) is some(price)
+    and wording.shows_price(seen.line, price)
+    and outline.has_every_level(seen.headings, layout)
+    and every heading in seen.headings { outline.is_true_of(heading, item) }
+}
+
+// Whether someone who reads down to any bottle's line finds its price and its headings right.
+spec fn reads_truly(lines: [Line], items: [Item], layout: Template) -> Bool {
+  every at, line in lines {
+    every item in items {
+      if line.bottle_id == item.bottle_id {
+        is_true_to(Sighting { line, headings: read_from_top(lines[..at]).open }, item, layout)
+      }
+    }
+  }
+}
+
+// Whether an index cites just the pages on which each term has a bottle.
+spec fn is_exact(
+  entries: [IndexEntry],
+  pages: [NumberedPage],
+  items: [Item],
+  layout: Template,
+  schema: Schema,
+) -> Bool {
+  every term: Text {
+    every number: Int {
+      index.is_cited(entries, term, number)
+        == (1 <= number <= pages.size
+          and index.is_on(pages[number - 1].lines, term, items, layout, schema))
+    }
+  }
+}
+
+spec fn is_sound(page: NumberedPage, number: Int, size: PageSize) -> Bool {
+  page.number == number
+    and 0 < page.lines.size <= size.lines
+    and page.lines[0].text.bytes.ends_with("p. ".bytes + signed_decimal(number))
+    and page.lines[page.lines.size - 1].kind is :bottle | :index
+    and every line in page.lines { columns(line.text) <= size.width }
+}
+
 pub fn make(items: [Item], layout: Template, schema: Schema) -> PriceList {
   proved require items.all_distinct(item => item.bottle_id)
 
-  var offers = selection.offers(items, layout)
-  ordering.sort(edit offers, layout, schema)
-  blocks = wording.blocks(outline.entries(offers, layout), layout, schema)
+  // Each qualifying bottle is on the list once, and no other is.
+  claim if succeeds {
+    is_permutation(
+      lines_of(result.pages).filter_map(line => line.bottle_id),
+      items.filter(item => selection.qualifies(item, layout)).map(item => item.bottle_id),
+    )
+  }
+
+  claim if succeeds { reads_truly(lines_of(result.pages), items, layout) }
+
+  claim if succeeds {
+    every at, page in result.pages { is_sound(page, at + 1, layout.page) }
+  }
+
+  claim if succeeds {
+    index.is_tidy(result.index) and is_exact(result.index, result.pages, items, layout, schema)
+  }
+
+  // A list is only refused if some bottle and the headings that start at it are too tall.
+  claim fails
+    == wording.blocks(outline.entries(sorted_offers(items, layout, schema), layout), layout, schema)
+      .any(block => 2 + block.headings.size + block.body.size > layout.page.lines)
+
+  offers = sorted_offers(items, layout, schema)
+  entries = outline.entries(offers, layout)
+  blocks = wording.blocks(entries, layout, schema)
 
   room = layout.page.lines - header_height
   if blocks.find_max_by(block => block.height()) is some(tallest)
@@ -47,30 +119,57 @@ pub fn make(items: [Item], layout: Template, schema: Schema) -> PriceList {
   pages = paging.paginate(blocks, room)
   index_entries = index.entries(pages, offers, layout, schema)
   index_pages = paging.paginate(index.blocks(index_entries, layout.page.width, room), room)
+  proof pages_keep(pages, room, line => columns(line.text) <= layout.page.width)
+  proof pages_keep(index_pages, room, line => columns(line.text) <= layout.page.width)
+  proof pages_keep(index_pages, room, line => is_plain(line))
+  proof index_is_skipped(pages, index_pages)
+  spec front = pages
+  spec back = index_pages
+  finished = numbered(pages + index_pages, layout)
+  proof numbering_is_skipped(finished, front + back)
+  proof shows_entries(lines_of(finished), entries, offers, items, layout)
+  proof index_stays_exact(index_entries, finished, front, back, offers, items, layout, schema)
   PriceList {
     customer: layout.customer,
-    pages: numbered(pages + index_pages, layout),
+    pages: finished,
     index: index_entries,
     unpriced: selection.unpriced(items, layout),
   }
 }
 
-fn numbered(take pages: List<paging.Page>, layout: Template) -> List<NumberedPage> {
+fn sorted_offers(items: [Item], layout: Template, schema: Schema) -> List<Offer> {
+  claim are_offers_of(result, items, layout)
+  claim if items.all_distinct(item => item.bottle_id) {
+    result.all_distinct(offer => offer.item.bottle_id)
+  }
+
+  var offers = selection.offers(items, layout)
+  ordering.sort(edit offers, layout, schema)
+  offers
+}
+
+fn numbered(take pages: List<Page>, layout: Template) -> List<NumberedPage> {
+  claim result.size == (old pages).size
+  claim every at, page in result {
+    is_numbered(page, (old pages)[at], at + 1, layout.page.width)
+  }
+
   var done = List<NumberedPage>()
-  for page in take pages {
-    number = done.size + 1
-    lines = header(number, layout) + page.lines
-    if lines.any(line => unicode.display_width(line.text) > layout.page.width) {
-      panic("a line is wider than its page")
+  for at, page in take pages {
+    invariant done.size == at
+    invariant every earlier, sheet in done {
+      is_numbered(sheet, (old pages)[earlier], earlier + 1, layout.page.width)
     }
 
-    done.push(NumberedPage { number, lines })
+    done.push(NumberedPage { number: at + 1, lines: header(at + 1, layout) + page.lines })
   }
 
   done
 }
 
 fn header(number: Int, layout: Template) -> List<Line> {
+  claim is_header(result, number, layout.page.width)
+
   [
     Line {
       kind: :title,

@@ -29,8 +29,9 @@ pub spec fn all_fit(lines: [Line], width: Int) -> Bool {
   every line in lines { columns(line.text) <= width }
 }
 
-spec fn reads_as(blocks: [Block], entries: [Entry]) -> Bool {
-  seen = read_from_top(unbroken(blocks)).seen
+// Whether a reader finds each entry in turn, at its price and under just its own headings.
+pub spec fn reads_as(lines: [Line], entries: [Entry]) -> Bool {
+  seen = read_from_top(lines).seen
   seen.size == entries.size and every at, entry in entries {
     is_line_for(seen[at].line, entry.offer) and seen[at].headings == entry.headings
   }
@@ -40,8 +41,7 @@ spec fn reads_as(blocks: [Block], entries: [Entry]) -> Bool {
 pub fn blocks(entries: [Entry], layout: Template, schema: Schema) -> List<Block> {
   proved require every entry in entries { entry.headings.size == layout.group_by.size + 1 }
 
-  // Read in order, the blocks show each entry at its price, under just its own headings.
-  claim reads_as(result, entries) and repeats_truly(result)
+  claim reads_as(unbroken(result), entries) and repeats_truly(result)
 
   // A page that starts at a block and repeats its headings has them all.
   claim result.size == entries.size and every at, block in result {
@@ -52,7 +52,7 @@ pub fn blocks(entries: [Entry], layout: Template, schema: Schema) -> List<Block>
 
   var found = List<Block>(), open = List<OpenHeading>()
   for done, entry in entries {
-    invariant reads_as(found, entries[..done]) and repeats_truly(found)
+    invariant reads_as(unbroken(found), entries[..done]) and repeats_truly(found)
     invariant found.size == done and every at, block in found {
       read_from_top(block.repeated + block.headings).open == entries[at].headings
     }

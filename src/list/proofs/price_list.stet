@@ -1,0 +1,208 @@
+// Joins the claims of each step into those of the finished list.
+part of price_list
+
+spec fn are_offers_of(offers: [Offer], items: [Item], layout: Template) -> Bool {
+  is_permutation(
+    offers.map(offer => offer.item),
+    items.filter(item => selection.qualifies(item, layout)),
+  ) and every offer in offers { selection.price_meant(offer.item, layout) == offer.price }
+}
+
+spec fn is_numbered(sheet: NumberedPage, page: Page, number: Int, width: Int) -> Bool {
+  sheet.number == number
+    and adds_header(sheet, page)
+    and is_header(sheet.lines[..header_height], number, width)
+}
+
+spec fn adds_header(sheet: NumberedPage, page: Page) -> Bool {
+  sheet.lines.size == header_height + page.lines.size
+    and sheet.lines[header_height..] == page.lines
+    and every line in sheet.lines[..header_height] { is_plain(line) }
+}
+
+spec fn is_header(lines: [Line], number: Int, width: Int) -> Bool {
+  lines.size == header_height
+    and lines[0].text.bytes.ends_with("p. ".bytes + signed_decimal(number))
+    and every line in lines { is_plain(line) and columns(line.text) <= width }
+}
+
+// What's true of a blank line and of each block's lines is true of each page's.
+proof fn pages_keep(pages: [Page], room: Int, holds: fn(Line) -> Bool) {
+  require holds(Line { kind: :blank, text: "" })
+  require every page in pages { page.lines == paging.laid_out(page.blocks, room) }
+  require every block in pages.flat_map(page => page.blocks) {
+    every line in block.lines() { holds(line) }
+  }
+
+  claim every page in pages {
+    every line in page.lines { holds(line) }
+  }
+
+  prove every page in pages {
+    every line in page.lines { holds(line) }
+  } by {
+    page_keeps(page.blocks, room, holds)
+  }
+}
+
+proof fn page_keeps(blocks: [Block], room: Int, holds: fn(Line) -> Bool) {
+  require holds(Line { kind: :blank, text: "" })
+  require every block in blocks {
+    every line in block.lines() { holds(line) }
+  }
+
+  claim every line in paging.laid_out(blocks, room) { holds(line) }
+  decreases blocks.size
+
+  if blocks.size > 1 { page_keeps(blocks[..blocks.size - 1], room, holds) }
+}
+
+proof fn numbering_is_skipped(sheets: [NumberedPage], pages: [Page]) {
+  require sheets.size == pages.size, every at, sheet in sheets { adds_header(sheet, pages[at]) }
+  claim read_from_top(lines_of(sheets)) == read_from_top(pages.flat_map(page => page.lines))
+  decreases sheets.size
+
+  if sheets.last() is some(sheet) {
+    last = sheets.size - 1
+    top = reading.Reading { open: [], seen: [] }
+    above = lines_of(sheets[..last])
+    numbering_is_skipped(sheets[..last], pages[..last])
+    prove sheet.lines == sheet.lines[..header_height] + pages[last].lines
+    reading.reads_on(top, above, sheet.lines)
+    reading.reads_on(read_from_top(above), sheet.lines[..header_height], pages[last].lines)
+    reading.skips_plain(read_from_top(above), sheet.lines[..header_height])
+    reading.reads_on(top, pages[..last].flat_map(page => page.lines), pages[last].lines)
+  }
+}
+
+proof fn index_is_skipped(pages: [Page], index_pages: [Page]) {
+  require every page in index_pages {
+    every line in page.lines { is_plain(line) }
+  }
+
+  claim read_from_top((pages + index_pages).flat_map(page => page.lines))
+    == read_from_top(pages.flat_map(page => page.lines))
+
+  (first, second) = (pages.flat_map(page => page.lines), index_pages.flat_map(page => page.lines))
+  reading.reads_on(reading.Reading { open: [], seen: [] }, first, second)
+  reading.skips_plain(read_from_top(first), second)
+}
+
+// A reader sees each line that has a bottle's id, and no other.
+proof fn sees_each_price(lines: [Line]) {
+  claim read_from_top(lines).seen.map(seen => seen.line.bottle_id else "")
+    == lines.filter_map(line => line.bottle_id)
+  claim every at, line in lines {
+    if line.bottle_id is not none {
+      read_from_top(lines).seen.has(Sighting { line, headings: read_from_top(lines[..at]).open })
+    }
+  }
+
+  decreases lines.size
+
+  if lines.size > 0 { sees_each_price(lines[..lines.size - 1]) }
+}
+
+proof fn offered_item(offers: [Offer], items: [Item], layout: Template) {
+  require items.all_distinct(item => item.bottle_id), are_offers_of(offers, items, layout)
+  claim every offer in offers {
+    any item in items { identical(item, offer.item) }
+  }
+
+  claim every offer in offers {
+    every item in items {
+      if item.bottle_id == offer.item.bottle_id { identical(item, offer.item) }
+    }
+  }
+}
+
+proof fn shows_entries(
+  lines: [Line],
+  entries: [Entry],
+  offers: [Offer],
+  items: [Item],
+  layout: Template,
+) {
+  require items.all_distinct(item => item.bottle_id), are_offers_of(offers, items, layout)
+  require identical(entries.map(entry => entry.offer), offers)
+  require every entry in entries {
+    outline.has_every_level(entry.headings, layout)
+      and every heading in entry.headings { outline.is_true_of(heading, entry.offer.item) }
+  }
+
+  require wording.reads_as(lines, entries)
+  claim is_permutation(
+    lines.filter_map(line => line.bottle_id),
+    items.filter(item => selection.qualifies(item, layout)).map(item => item.bottle_id),
+  )
+  claim reads_truly(lines, items, layout)
+  claim every line in lines {
+    if line.bottle_id is some(id) {
+      any offer in offers { offer.item.bottle_id == id }
+    }
+  }
+
+  sees_each_price(lines)
+  offered_item(offers, items, layout)
+  offered = offers.map(offer => offer.item)
+  prove lines.filter_map(line => line.bottle_id) == offered.map(item => item.bottle_id)
+  permutation_map(
+    offered,
+    items.filter(item => selection.qualifies(item, layout)),
+    item => item.bottle_id,
+  )
+  prove every at, seen in read_from_top(lines).seen {
+    seen.line.bottle_id == offers[at].item.bottle_id and is_true_to(seen, offers[at].item, layout)
+  }
+}
+
+proof fn index_stays_exact(
+  entries: [IndexEntry],
+  sheets: [NumberedPage],
+  pages: [Page],
+  index_pages: [Page],
+  offers: [Offer],
+  items: [Item],
+  layout: Template,
+  schema: Schema,
+) {
+  spec offered = offers.map(offer => offer.item)
+
+  require items.all_distinct(item => item.bottle_id), are_offers_of(offers, items, layout)
+  require sheets.size == pages.size + index_pages.size
+  require every at, sheet in sheets { adds_header(sheet, (pages + index_pages)[at]) }
+  require every page in index_pages {
+    every line in page.lines { is_plain(line) }
+  }
+
+  require every line in lines_of(sheets) {
+    if line.bottle_id is some(id) {
+      any offer in offers { offer.item.bottle_id == id }
+    }
+  }
+
+  require every term: Text {
+    every number: Int {
+      index.is_cited(entries, term, number)
+        == (1 <= number <= pages.size
+          and index.is_on(pages[number - 1].lines, term, offered, layout, schema))
+    }
+  }
+
+  claim is_exact(entries, sheets, items, layout, schema)
+
+  offered_item(offers, items, layout)
+  prove every sheet in sheets {
+    every term: Text {
+      index.is_on(sheet.lines, term, items, layout, schema)
+        == index.is_on(sheet.lines, term, offered, layout, schema)
+    }
+  }
+
+  prove every at, sheet in sheets {
+    every term: Text {
+      index.is_on(sheet.lines, term, offered, layout, schema)
+        == (at < pages.size and index.is_on(pages[at].lines, term, offered, layout, schema))
+    }
+  }
+}
