@@ -48,17 +48,19 @@ pub State is saved_state.Stored {
 
     same_layout = fields.all_changes(before.fields, (_, _, _) => false)
       and templates.all_changes(before.templates, (_, _, _) => false)
-    tx.guard_rule(
+    kept_layout = tx.keeps_rule(
       "only the owner changes fields and templates",
       tx.role >= access.owner_role or same_layout,
     )
+    proved require kept_layout
 
     has_wine = bottles.all_new_values(before.bottles, bottle => bottle.wine_id, id => wines.has(id))
       and wines.all_changes(
         before.wines,
         (id, _, _) => wines.has(id) or bottles.count_by(it => it.wine, id) == 0,
       )
-    tx.guard_rule("every bottle is of a wine in the cellar", has_wine)
+    kept_has_wine = tx.keeps_rule("every bottle is of a wine in the cellar", has_wine)
+    proved require kept_has_wine
 
     // A request may go over a quota, and then gets 409 with the message.
     tx.guard_rule("field quota", fields.size() <= 30, message: "A cellar has at most 30 fields.")

@@ -99,13 +99,31 @@ data Movement is Json { change: Int }
 
 // A delivery or a sale. Unlike setting the count, this is safe when two people do it at once.
 fn move_stock(caller: Worker, request: Request, id: Str, movement: Movement) -> Response {
-  database.write(request, caller, (state, _) => {
-    var bottle = error.found(state.bottles.get(id))
-    bottle.stock = cellar.moved_stock(bottle.stock, movement.change)
-      else fail error.conflict("Stock has to stay from 0 to 1,000,000.", code: "stock_out_of_range")
-    state.bottles.put(id, bottle)
-    http.json_of(200, view(id, bottle))
-  })
+  database.write(
+    request,
+    caller,
+    (state, _) => http.json_of(200, save_movement(edit state, id, movement.change)),
+  )
+}
+
+fn save_movement(edit state: State, id: Str, amount: Int) -> BottleView {
+  spec before = (old state).bottles.row(id)
+  claim succeeds == (before is some(bottle) and 0 <= bottle.stock + amount <= 1_000_000)
+
+  // The stock that's saved is the one in the reply, and no price or other bottle changes.
+  claim if succeeds {
+    before is some(bottle)
+      and result.stock == bottle.stock + amount
+      and identical(state.bottles.row(id), some(Bottle { ..bottle, stock: result.stock }))
+  }
+
+  claim state.bottles.differs_only_at((old state).bottles, id)
+
+  var bottle = error.found(state.bottles.get(id))
+  bottle.stock = cellar.moved_stock(bottle.stock, amount)
+    else fail error.conflict("Stock has to stay from 0 to 1,000,000.", code: "stock_out_of_range")
+  state.bottles.put(id, bottle)
+  view(id, bottle)
 }
 
 fn delete(caller: Worker, request: Request, id: Str) -> Response {
