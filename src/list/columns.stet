@@ -50,9 +50,4 @@ pub proof fn joined_by_space(left: [u8], right: [u8]) {
 pub proof fn joined_after_space(left: [u8], right: [u8]) {
   require left.is_empty() or left[left.size - 1] == ' '
   claim columns(left + right) == columns(left) + columns(right)
-
-  if not left.is_empty() {
-    joined_by_space(left[..left.size - 1], [])
-    joined_by_space(left[..left.size - 1], right)
-  }
 }

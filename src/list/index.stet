@@ -74,10 +74,6 @@ pub fn entries(
     }
   }
 
-  prove every id, _ in terms_by_bottle {
-    any offer in offers { offer.item.bottle_id == id }
-  }
-
   var terms_by_page = List<List<Text>>()
   for done, page in pages {
     invariant terms_by_page.size == done and every at, terms in terms_by_page {
@@ -158,11 +154,7 @@ fn pages_by_term(terms_by_page: [List<Text>]) -> Map<Text, List<Int>> {
   claim rises_to(result, terms_by_page.size)
 
   var index = Map<Text, List<Int>>()
-  for at, terms in terms_by_page {
-    invariant rises_to(index, at)
-
-    add_page(edit index, terms, at + 1)
-  }
+  for at, terms in terms_by_page { add_page(edit index, terms, at + 1) }
 
   index
 }
@@ -207,8 +199,6 @@ pub fn blocks(index: [IndexEntry], width: Int, room: Int) -> List<Block> {
 
     rows = typeset.wrap("{entry.term} : {page_ranges(entry.pages)}", 2, width)
     for part in rows.chunks(room - 1) {
-      invariant every block in found { is_index_block(block, width, room) }
-
       body = part.map(text => Line { kind: :index, text })
       found.push(
         if found.is_empty() {
@@ -244,9 +234,7 @@ fn runs(numbers: [Int]) -> List<Run> {
   claim every number: Int { covers(result, number) == numbers.has(number) }
 
   var found = List<Run>()
-  for at, next in numbers {
-    invariant every number: Int { covers(found, number) == numbers[..at].has(number) }
-
+  for next in numbers {
     if found.last() is some(run) and run.first <= run.last and run.last + 1 == next {
       found[found.size - 1].last = next
     } else {

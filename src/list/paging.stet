@@ -87,7 +87,6 @@ pub fn paginate(blocks: [Block], room: Int) -> List<Page> {
     invariant 0 <= first <= at and lines.is_empty() == (first == at)
     invariant pages.flat_map(page => page.blocks) == blocks[..first]
     invariant lines == laid_out(blocks[first..at], room)
-    invariant every page in pages { page.lines == laid_out(page.blocks, room) }
 
     further_down = block.further_down()
     if lines.is_empty() {

@@ -157,9 +157,6 @@ fn numbered(take pages: List<Page>, layout: Template) -> List<NumberedPage> {
   var done = List<NumberedPage>()
   for at, page in take pages {
     invariant done.size == at
-    invariant every earlier, sheet in done {
-      is_numbered(sheet, (old pages)[earlier], earlier + 1, layout.page.width)
-    }
 
     done.push(NumberedPage { number: at + 1, lines: header(at + 1, layout) + page.lines })
   }

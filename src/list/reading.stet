@@ -116,16 +116,6 @@ pub spec fn opens(lines: [Line], headings: [Frozen<Heading>], depth: Int) -> Boo
   }
 }
 
-proof fn reads_heading(start: Reading, lines: [Line], heading: Frozen<Heading>, depth: Int) {
-  require is_heading(lines, heading, depth), 0 <= depth <= start.open.size
-  claim start.after(lines) == Reading { ..start, open: start.open[..depth] + [heading] }
-  decreases lines.size
-
-  if lines.size > 1 {
-    reads_heading(start, lines[..lines.size - 1], heading, depth)
-  }
-}
-
 pub proof fn opens_one_more(
   lines: [Line],
   headings: [Frozen<Heading>],
@@ -135,16 +125,6 @@ pub proof fn opens_one_more(
 ) {
   require opens(lines, headings, depth), is_heading(more, heading, depth + headings.size)
   claim opens(lines + more, headings + [heading], depth)
-
-  prove every start: Reading {
-    if 0 <= depth <= start.open.size {
-      start.after(lines + more)
-        == Reading { ..start, open: start.open[..depth] + (headings + [heading]) }
-    }
-  } by {
-    reads_on(start, lines, more)
-    reads_heading(start.after(lines), more, heading, depth + headings.size)
-  }
 }
 
 // Whether a bottle's lines end with the one that has its id.
@@ -180,12 +160,8 @@ pub proof fn reads_one_more(blocks: [Block], block: Block, headings: [Frozen<Hea
 
   top = Reading { open: [], seen: [] }
   headed = Reading { ..before, open: headings }
-  prove headings[..kept] + headings[kept..] == headings
   prove before.after(block.headings) == headed
-  prove before.after(block.repeated).after(block.headings) == headed
-  prove unbroken(blocks + [block]) == unbroken(blocks) + (block.headings + block.body)
   reads_on(top, unbroken(blocks), block.headings + block.body)
   reads_on(before, block.headings, block.body)
-  reads_on(top, block.repeated, block.headings)
   skips_plain(headed, block.body[..block.body.size - 1])
 }

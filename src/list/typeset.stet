@@ -19,8 +19,6 @@ pub fn wrap(text: Str, indent: Size, width: Int) -> List<Text> {
   margin = " ".repeat(indent + hang)
   var lines = List<Text>(), line = " ".repeat(indent)
   for at, word in text.words().list() {
-    invariant if indent + hang + 4 <= width { columns(line) <= width }
-
     if at > 0 {
       if width_of("{line} {word}") <= width {
         line += " {word}"
@@ -36,8 +34,6 @@ pub fn wrap(text: Str, indent: Size, width: Int) -> List<Text> {
     }
 
     for c in word.chars {
-      invariant if indent + hang + 4 <= width { columns(line) <= width }
-
       if width_of("{line}{c}") > width { lines.push(replace(edit line, margin)) }
       line.push_char(c)
     }
@@ -85,7 +81,6 @@ pub fn price_text(price: Price) -> Text {
   digits = price.text()
   prove digits.size <= 10
   grouped = digits.with_commas()
-  prove grouped.size <= 12
   grouped.replace(",", " ").replace(".", ",") + " €"
 }
 

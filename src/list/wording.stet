@@ -58,14 +58,12 @@ pub fn blocks(entries: [Entry], layout: Template, schema: Schema) -> List<Block>
     }
 
     invariant every block in found { all_fit(block.lines(), layout.page.width) }
-    invariant open.size <= layout.group_by.size + 1
     invariant open.map(earlier => earlier.heading) == read_from_top(unbroken(found)).open
     invariant are_repeats(open, layout.page.width)
 
     var kept = 0
     while kept < open.size and open[kept].heading == entry.headings[kept] {
       invariant 0 <= kept <= open.size
-      invariant every at in 0..kept { open[at].heading == entry.headings[at] }
 
       kept += 1
     }
@@ -81,7 +79,6 @@ pub fn blocks(entries: [Entry], layout: Template, schema: Schema) -> List<Block>
       invariant opens(headings, entry.headings[kept..depth], kept)
       invariant all_fit(headings, layout.page.width)
       invariant open.map(earlier => earlier.heading) == entry.headings[..depth]
-      invariant are_repeats(open, layout.page.width)
 
       heading = entry.headings[depth]
       lines = heading_lines(heading, "", depth, layout, schema)

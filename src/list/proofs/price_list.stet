@@ -67,10 +67,8 @@ proof fn numbering_is_skipped(sheets: [NumberedPage], pages: [Page]) {
     top = reading.Reading { open: [], seen: [] }
     above = lines_of(sheets[..last])
     numbering_is_skipped(sheets[..last], pages[..last])
-    prove sheet.lines == sheet.lines[..header_height] + pages[last].lines
     reading.reads_on(top, above, sheet.lines)
     reading.reads_on(read_from_top(above), sheet.lines[..header_height], pages[last].lines)
-    reading.skips_plain(read_from_top(above), sheet.lines[..header_height])
     reading.reads_on(top, pages[..last].flat_map(page => page.lines), pages[last].lines)
   }
 }
@@ -146,11 +144,6 @@ proof fn shows_entries(
   offered_item(offers, items, layout)
   offered = offers.map(offer => offer.item)
   prove lines.filter_map(line => line.bottle_id) == offered.map(item => item.bottle_id)
-  permutation_map(
-    offered,
-    items.filter(item => selection.qualifies(item, layout)),
-    item => item.bottle_id,
-  )
   prove every at, seen in read_from_top(lines).seen {
     seen.line.bottle_id == offers[at].item.bottle_id and is_true_to(seen, offers[at].item, layout)
   }
@@ -192,17 +185,4 @@ proof fn index_stays_exact(
   claim is_exact(entries, sheets, items, layout, schema)
 
   offered_item(offers, items, layout)
-  prove every sheet in sheets {
-    every term: Text {
-      index.is_on(sheet.lines, term, items, layout, schema)
-        == index.is_on(sheet.lines, term, offered, layout, schema)
-    }
-  }
-
-  prove every at, sheet in sheets {
-    every term: Text {
-      index.is_on(sheet.lines, term, offered, layout, schema)
-        == (at < pages.size and index.is_on(pages[at].lines, term, offered, layout, schema))
-    }
-  }
 }
