@@ -17,19 +17,29 @@ pub fn wrap(text: Str, indent: Size, width: Int) -> List<Text> {
   }
 
   margin = " ".repeat(indent + hang)
-  var lines = List<Text>(), line = " ".repeat(indent)
+  var lines = List<Text>(), line = " ".repeat(indent), used = Int(indent)
   for at, word in text.words().list() {
+    invariant columns(line) <= used and (at > 0 or line == " ".repeat(indent))
+    invariant if indent + hang + 4 <= width { used <= width }
+
+    needed = width_of(word)
     if at > 0 {
-      if width_of("{line} {word}") <= width {
-        line += " {word}"
+      if used + 1 + needed <= width {
+        proof joined_by_space(line, word)
+        line.push(' ')
+        line += word
+        used += 1 + needed
         continue
       }
 
       lines.push(replace(edit line, margin))
+      used = margin.size
     }
 
-    if width_of(line + word) <= width {
+    if used + needed <= width {
+      proof joined_after_space(line, word)
       line += word
+      used += needed
       continue
     }
 
@@ -37,6 +47,8 @@ pub fn wrap(text: Str, indent: Size, width: Int) -> List<Text> {
       if width_of("{line}{c}") > width { lines.push(replace(edit line, margin)) }
       line.push_char(c)
     }
+
+    used = width_of(line)
   }
 
   lines + [line]
