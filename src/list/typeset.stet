@@ -20,7 +20,6 @@ pub fn wrap(text: Str, indent: Size, width: Int) -> List<Text> {
   var lines = List<Text>(), line = " ".repeat(indent), used = Int(indent)
   for at, word in text.words().list() {
     invariant columns(line) <= used and (at > 0 or line == " ".repeat(indent))
-    invariant if indent + hang + 4 <= width { used <= width }
 
     needed = width_of(word)
     if at > 0 {

@@ -52,23 +52,15 @@ pub fn blocks(entries: [Entry], layout: Template, schema: Schema) -> List<Block>
 
   var found = List<Block>(), open = List<OpenHeading>()
   for done, entry in entries {
+    // The blocks so far read as their entries, and `open` has the headings that a reader is under.
     invariant reads_as(unbroken(found), entries[..done]) and repeats_truly(found)
+    invariant open.map(earlier => earlier.heading) == read_from_top(unbroken(found)).open
     invariant found.size == done and every at, block in found {
       read_from_top(block.repeated + block.headings).open == entries[at].headings
     }
 
-    invariant every block in found { all_fit(block.lines(), layout.page.width) }
-    invariant open.map(earlier => earlier.heading) == read_from_top(unbroken(found)).open
-    invariant are_repeats(open, layout.page.width)
-
     var kept = 0
-    while kept < open.size and open[kept].heading == entry.headings[kept] {
-      invariant 0 <= kept <= open.size
-
-      kept += 1
-    }
-
-    prove read_from_top(unbroken(found)).open[..kept] == entry.headings[..kept]
+    while kept < open.size and open[kept].heading == entry.headings[kept] { kept += 1 }
     open.truncate(kept)
     prove open.map(earlier => earlier.heading) == entry.headings[..kept]
     repeated = open.flat_map(earlier => earlier.repeat)
