@@ -25,8 +25,8 @@
 - A bottle's own detail takes the place of its wine's. So a wine whose bottles fall in several groups is named in each, with those bottles.
 - Vintage and size stay on the bottle's line, unless the template groups by them or describes them. Nothing is lifted into the title.
 - A page that starts inside a group repeats its headings, marked "(suite)", unless they'd leave no room for the bottle.
-- A page's `lines` include its two title lines, and short pages aren't padded. A title has to leave 10 columns for the page number.
-- Long text is wrapped and never cut off. Width is counted in a terminal's columns.
+- A page's `lines` include its two title lines, and short pages aren't padded. A title has to leave 10 columns for the page number. If a later version of Unicode makes a saved title too wide, its last words are left off.
+- Other long text is wrapped and never cut off. Width is counted in a terminal's columns.
 - The index starts on a new page after the list. Values that print alike, such as two wines' name, share an entry.
 - A list with no bottles has no pages.
 - A value's spaces and accents are tidied as it comes in, but case counts: "loire" isn't "Loire". A `choice` field refuses such slips.

@@ -86,19 +86,37 @@ A `PATCH` keeps what it leaves out, and a null removes a price, a detail or a vi
 
 **A list's JSON** has its `customer`, its `pages`, an `index` of each `term` with its `pages`, and `unpriced`: the ids of bottles that were left off only because they have no price for that customer. A page has a `number` and `lines`. A line has `text` and a `kind` (`title`, `blank`, `heading`, `wine`, `bottle` or `index`), and one with a price has a `bottle_id`. If a bottle and its headings fit no page, the reply is 422 `page_too_short`, with `lines_needed`.
 
-A cellar may have 30 fields, 100 templates, 20,000 wines and 20,000 kinds of bottle. With every value at its 200 bytes, the longest list is about 200 MB, and takes about 5 seconds and 1.5 GB of memory.
+A cellar may have 30 fields, 100 templates, 20,000 wines and 20,000 kinds of bottle. With every value at its 200 bytes, the longest list is about 200 MB, and takes a few seconds and about 1.5 GB of memory.
 
 ## What's proved, and what isn't
 
-These are proved, each of its own step in src/list/:
-- Selection keeps each bottle that has the stock, passes the filters and has a price for the customer, once, at that customer's price. What passes a filter is only tested.
-- Sorting, grouping and breaking into pages lose no bottle and repeat none.
-- Whatever a heading holds is true of each bottle that's put under it, and each described detail is in one of those headings or is kept for the bottle's own line.
-- Breaking into pages never uses more lines than it's given room for, and ends each page on a bottle's line or the index's.
-- Given the terms on each page, the index cites exactly the pages that have each term. Finding a page's terms, and printing the numbers, are only tested.
+**Proved of every finished list,** by the claims of `make` in src/list/price_list.stet:
+- Each bottle that has the stock, passes the filters and has a price for the customer is on the list once, and no other is.
+- Its line ends with that customer's price.
+- Someone who reads down to that line, across any page breaks, finds it under a heading for each field that's grouped by and one for its wine. All that those headings hold is true of it.
+- No page has too many lines, has a line that's too wide, or ends on a heading.
+- Its `index` has each term once, and cites exactly the pages that have a bottle with that term, by the number that's printed on them.
+- A list is refused just when some bottle's lines and the headings that start at it, once wrapped, are taller than a page allows.
 
-It's also proved that a sale or a delivery works out the exact new stock, and is refused just when that's below 0 or above 1,000,000.
+**Proved of single steps:**
+- The bottles that a list is made from are all the stored ones, each with its own details and then its wine's.
+- Each described detail is in one of a bottle's headings, or is kept for its own line.
+- A page that starts inside a group repeats all of its headings, if they fit.
+- The bottles reported as `unpriced` are those that lack only a price.
+- A range in the index, such as 5-7, covers just the pages that are cited.
 
-Checked at run time: that no line is wider than its page, on every list; and on every change, that only the owner edits fields and templates, that each bottle has its wine, and the quotas.
+**Proved of the server:**
+- Every route needs a caller who's signed in, except for logging in and the health check.
+- No route lets anyone but the owner change a field or a template, or leaves a bottle without its wine. Both are also checked on every change.
+- A sale or a delivery changes that bottle's stock by exactly its amount, and no price or other bottle. The step that saves it refuses just when there's no such bottle, or the stock would be below 0 or above 1,000,000.
 
-Only tested: turning the groups into text, adding each page's title and number, and joining the steps together; the order of a list, that a wine's vintages stay together, and that details rise as high as they can. One test reads generated lists back from their printed text and holds them against the cellar. Signing in, who may use each route, simultaneous sales and surviving a crash are tested on a simulated server, and the largest cellar on the real one.
+**Where the proofs stop:**
+- They say which heading each line stands for, and which price or term is written. The words and digits themselves are only tested: how a heading, a bottle's details and a price are written, that wrapping loses none of them, and that the printed index says what `index` does.
+- Width is proved as the sum of a line's words and spaces (src/list/columns.stet). That this is the width that the Unicode library gives the whole line is only tested.
+- They cover the lists that are returned, and don't rule out a panic or running out of memory. They take the store and the HTTP library on trust.
+
+**Checked at run time:** the quotas, on every change.
+
+**Only tested:** the order of a list and of its index; that a group and a wine's vintages stay together; that details rise as high as they can; that the routes pick the named template, and send the list as JSON and as text; that a field in use can't be removed; signing in, and who may manage staff; simultaneous sales, retries and surviving a crash.
+
+One test reads generated lists back from their printed text and holds them against the cellar, with filters, numbers and the owner's orderings. Another holds each customer's list against a plain record of what staff did, on a simulated server. The largest cellar is run through the real one.
