@@ -321,6 +321,32 @@ test "a list follows the prices and stock that staff keep" {
   })
 }
 
+test "a region is filtered and grouped as one, whichever keyboard or document it came from" {
+  with_server(() => {
+    owner = open_cellar()
+    for at, region in ["Côte d'Or", "Côte d’Or", "Côte d'Or\u{200b}"] {
+      wine = json.object()
+        .put("name", "Clos {at}")
+        .object("details", json.object().put("region", region))
+      id = create(owner, "/wines", wine.finish())
+      _ = create(
+        owner,
+        "/wines/{id}/bottles",
+        `{"size":"75 cl","stock":1,"prices":{"restaurant":18}}`,
+      )
+    }
+
+    only = template_with(`"group_by":["region"],"filters":{"region":{"any_of":["Côte d'Or"]}}`)
+    expect owner.put("/templates/only", only).status() == 200
+    lines = owner.get("/lists/only/text").body.lines().map(line => "{line}")
+    expect lines.count(line => line.ends_with("€")) == 3
+    expect lines.filter(line => line.starts_with("Côte")) == ["Côte d'Or"]
+
+    expect owner.put("/templates/others", only.replace("any_of", "none_of")).status() == 200
+    expect owner.get("/lists/others").int_at("pages.size") == 0
+  })
+}
+
 test "a list is refused if a bottle and its headings fit no page, and says what would do" {
   with_server(() => {
     owner = open_cellar()
