@@ -29,7 +29,7 @@
 - Other long text is wrapped and never cut off. Width is counted in a terminal's columns.
 - The index starts on a new page after the list. Values that print alike, such as two wines' name, share an entry.
 - A list with no bottles has no pages.
-- A value's spaces and accents are tidied as it comes in, but case counts: "loire" isn't "Loire". A `choice` field refuses such slips.
+- A value or a title is tidied as it comes in: its spaces, the encoding of its accents, its apostrophes (’ becomes ') and its hyphens. Invisible characters are dropped, even those that join emoji. But case and accents count: "loire" isn't "Loire". A `choice` field refuses such slips.
 - A price is from 0.01 to 1,000,000 euros, in whole cents. A number has at most three decimals, and a vintage four digits.
 - Two wines can't have the same name and details, and a wine has each vintage in each size once.
 - A field can't be removed while a wine, a bottle or a template uses it, or changed so that their values no longer fit. A wine can't be removed while it has bottles.

@@ -11,6 +11,8 @@ The owner defines fields, their orderings and templates, and staff keep prices a
 
 The first start makes the owner's account. `HOST` and `PORT` (127.0.0.1:8080) say where it listens, `HOSTS` lists the names that it answers to, and `DATA` (data/) is its folder.
 
+Back that folder up before you install a new release, since an older one may no longer read it. If a new one won't start because two bottles share a key, they were entered with two spellings of one size. Its log names them, and you can remove one with the older release.
+
 ## A first list
 
 ```sh

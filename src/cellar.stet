@@ -1,10 +1,17 @@
 // What the cellar holds.
 import json { Json }
+import server/store
 import ./field { Details }
+import ./first_version { BottleV1, WineV1 }
 import ./label { Label }
 
 // A wine, whatever its vintage or bottle size.
 pub data Wine { name: Label, details: Details }
+
+pub Wine is store.Row {
+  version = 2
+  fn upgrade(take old: WineV1) -> Wine { old.upgraded() }
+}
 
 pub type Year = Int where 1000 <= it <= 9999
 pub type Stock = Int where 0 <= it <= 1_000_000
@@ -23,6 +30,11 @@ pub data Bottle {
   details: Details,
   stock: Stock,
   prices: Prices,
+}
+
+pub Bottle is store.Row {
+  version = 2
+  fn upgrade(take old: BottleV1) -> Bottle { old.upgraded() }
 }
 
 pub fn moved_stock(stock: Stock, change: Int) -> Stock? {

@@ -1,6 +1,8 @@
 // The fields that describe wines, and the values that they take.
 import error
 import json { Json }
+import server/store
+import ./first_version { FieldV1 }
 import ./label { Label }
 
 const name_bytes = ascii_set_where(c => c is 'a'..='z' | '0'..='9' | '_' | '-')
@@ -28,6 +30,11 @@ pub type Order = List<Label> where it.size <= 1_000
 // A list prints `prefix` and `suffix` around each value, as in "13,5 % vol.".
 pub data Field { kind: Kind = :text, order: Order = [], prefix: Affix = "", suffix: Affix = "" }
 pub Field is Json
+
+pub Field is store.Row {
+  version = 2
+  fn upgrade(take old: FieldV1) -> Field { old.upgraded() }
+}
 
 // Returns why the owner can't define the field `name` like this, or none if they can.
 pub fn Field.flaw(self, name: Str) -> Flaw? {

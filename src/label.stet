@@ -3,8 +3,7 @@ import unicode
 
 const max_bytes = 200
 
-// One line of text, with single spaces and composed accents. So a region that's typed in two ways
-// that look the same is one region.
+// One line of tidied text. So a region that's typed in two ways that look the same is one region.
 pub type Label { pub readonly words: Text }
 
 pub Label is Equal
@@ -18,7 +17,7 @@ pub Label is FromText {
 
   fn read(text: Str) -> Label? {
     if not is_one_line(text) { return none }
-    words = unicode.nfc(unicode.words(text).join(" "))
+    words = tidied(text)
     if words.size > max_bytes or unicode.display_width(words) == 0 { return none }
     Label { words }
   }
@@ -29,6 +28,25 @@ pub Label is FromText {
 
 // For text that's written in the code.
 pub fn Label.new(text: Str) -> Label { Label.read(text) else panic("it's a valid label") }
+
+// Gives one spelling to texts that a reader would take for the same. It has single spaces, composed
+// accents, plain apostrophes and hyphens, and nothing invisible.
+fn tidied(text: Str) -> Text {
+  var plain = ""
+  for c in text.chars {
+    match c {
+      '\u{2018}' | '\u{2019}' | '\u{2bc}' => plain.push('\'')
+      '\u{2010}' | '\u{2011}' => plain.push('-')
+      else => if not is_invisible(c) { plain.push_char(c) }
+    }
+  }
+
+  unicode.nfc(unicode.words(plain).join(" "))
+}
+
+fn is_invisible(c: Char) -> Bool {
+  unicode.is_default_ignorable(c) or unicode.category(c) is :format
+}
 
 // Whether text has nothing that would start a new line or page, or reorder what's printed beside
 // it.

@@ -60,9 +60,6 @@ test "however a name is written, it's the same label" (choices: [(u8, u8); 14]) 
     }
 
     expect Label(written).words == name
-
-    // So is one that an earlier release saved as it was written.
-    expect Label.read_saved(written) == Label(name)
   }
 }
 

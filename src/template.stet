@@ -2,8 +2,10 @@
 import error
 import json { Json }
 import unicode
+import server/store
 import ./cellar
 import ./field { Field, Name, Number, Schema, Value }
+import ./first_version { TemplateV1 }
 import ./label { Label }
 
 pub type Customer = restaurant | shop | private
@@ -40,6 +42,11 @@ pub data Template {
 }
 
 pub Template is Json
+
+pub Template is store.Row {
+  version = 2
+  fn upgrade(take old: TemplateV1) -> Template { old.upgraded() }
+}
 
 // Fails with 400 unless a list can be made from this template, in a cellar with these fields.
 pub fn Template.validate(self, schema: Schema) {
