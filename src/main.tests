@@ -347,6 +347,28 @@ test "a region is filtered and grouped as one, whichever keyboard or document it
   })
 }
 
+test "a producer and a wine that print alike have one entry in the index" {
+  prefix = each("Château\u{a0}d'", "Cha\u{302}teau d'", "Château d’")
+  with_server(() => {
+    owner = open_cellar()
+    expect owner.put("/fields/producer", json.object().put("prefix", prefix).finish()).status()
+      == 200
+    for wine in [`{"name":"Château d’Yquem"}`, `{"name":"Ygrec","details":{"producer":"Yquem"}}`] {
+      id = create(owner, "/wines", wine)
+      _ = create(
+        owner,
+        "/wines/{id}/bottles",
+        `{"size":"75 cl","stock":1,"prices":{"restaurant":18}}`,
+      )
+    }
+
+    body = template_with(`"group_by":["size"],"index_by":["name","producer"],"page":{"lines":6}`)
+    expect owner.put("/templates/chr", body).status() == 200
+    expect owner.get("/lists/chr").json_at("index")
+      == `[{"term":"Château d'Yquem","pages":[1,2]},{"term":"Ygrec","pages":[2]}]`
+  })
+}
+
 test "a list is refused if a bottle and its headings fit no page, and says what would do" {
   with_server(() => {
     owner = open_cellar()
