@@ -1,3 +1,4 @@
+import /src/field { Field }
 import ./samples { item, layout_with }
 
 fn small_cellar() -> List<Item> {
@@ -64,4 +65,31 @@ test "the index has the fields that the template asks for, or there's none" {
 
   without = make(small_cellar(), layout_with(by_region + `,"index_by":[]`), samples.schema())
   expect without.index.is_empty() and without.pages.size == 3
+}
+
+// A prefix, a value and a suffix, which together read as "Clos d'Été".
+const affixes: List<(Text, Text, Text)> = [
+  ("Clos ", "d'Été", ""),
+  ("Clos\u{a0}", "d'Été", " "),
+  (" Clos  ", "d'Été", "\u{200b}"),
+  ("", "Clos", "\u{202f}d'E\u{301}te\u{301}"),
+  ("Clos d’", "Été", ""),
+]
+
+test "however prefixes and suffixes are written, a reader finds a term's pages in one entry" (
+  picks: [u8; 2],
+) {
+  var schema = samples.schema()
+  var items: List<Item> = [item("a", "a", `"name":"Clos d'Été"`)]
+  for at, name in ["producer", "region"] {
+    (prefix, value, suffix) = affixes[Int(picks[at]) % affixes.size]
+    schema.fields[name] = Frozen.of(Field { prefix, suffix })
+    items.push(item(name, name, "\"name\":\"Vin {at}\",\"{name}\":\"{value}\""))
+  }
+
+  layout =
+    layout_with(`"group_by":["name"],"index_by":["name","producer","region"],"page":{"lines":6}`)
+  list = make(items, layout, schema)
+  expect list.pages[3].lines[3..].map(line => line.text)
+    == ["  Clos d'Été : 1-3", "  Vin 0 : 2", "  Vin 1 : 3"]
 }
