@@ -31,7 +31,7 @@ pub fn Label.new(text: Str) -> Label { Label.read(text) else panic("it's a valid
 
 // Gives one spelling to texts that a reader would take for the same. It has single spaces, composed
 // accents, plain apostrophes and hyphens, and nothing invisible.
-fn tidied(text: Str) -> Text {
+pub fn tidied(text: Str) -> Text {
   var plain = ""
   for c in text.chars {
     match c {

@@ -1,6 +1,7 @@
 // Makes a list's index from its finished pages. The index comes after them, so it can't move them.
 import text_search
 import /src/field { Schema }
+import /src/label
 import /src/template { Template }
 import ./paging { Block, Line, Page }
 import ./reading
@@ -19,7 +20,7 @@ pub spec fn has_term(item: Item, term: Text, layout: Template, schema: Schema) -
 spec fn prints_as(item: Item, name: Text, term: Text, schema: Schema) -> Bool {
   item.values.get(name) is some(value)
     and schema.fields.get(name) is some(definition)
-    and typeset.value_text(value, definition) == term
+    and label.tidied(typeset.value_text(value, definition)) == term
 }
 
 pub spec fn is_cited(index: [IndexEntry], term: Text, number: Int) -> Bool {
@@ -93,6 +94,7 @@ pub fn entries(
   in_order(pages_by_term(terms_by_page))
 }
 
+// A prefix or a suffix is saved as it was typed, so the whole term is tidied.
 fn terms_of(offer: Offer, layout: Template, schema: Schema) -> List<Text> {
   claim every term: Text {
     result.has(term) == has_term(offer.item, term, layout, schema)
@@ -106,7 +108,7 @@ fn terms_of(offer: Offer, layout: Template, schema: Schema) -> List<Text> {
     }
 
     if offer.item.values.get(name) is some(value) {
-      terms.push(typeset.value_text(value, schema.field(name)))
+      terms.push(label.tidied(typeset.value_text(value, schema.field(name))))
     }
   }
 
