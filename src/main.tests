@@ -47,6 +47,15 @@ test "a field that makes no sense is refused" {
   })
 }
 
+test "an owner who has all 30 fields can still order the sizes" {
+  with_server(() => {
+    owner = log_in("owner")
+    for i in 0..30 { expect owner.put("/fields/field{i}", `{}`).status() == 200 }
+    expect owner.put("/fields/size", `{"order":["Demie","Magnum"]}`).status() == 200
+    expect owner.put("/fields/region", `{}`).status() == 409
+  })
+}
+
 test "staff can't do the owner's work, and lose their access when they're removed" {
   with_server(() => {
     owner = log_in("owner")
