@@ -22,6 +22,19 @@ test "only the owner changes fields, up to their quota" {
   expect not is_allowed(access.owner_role, state => add_fields(edit state, 31))
 }
 
+test "the quota counts just the fields that the owner adds" {
+  count = each(0, 29, 30, 31)
+  built_in = each(State {}.schema().fields.keys())
+  if Field {}.flaw(built_in) is not none { return }
+
+  allowed = is_allowed(access.owner_role, state => {
+    add_fields(edit state, count)
+    state.fields.put(built_in, Frozen.of(Field {}))
+  })
+
+  expect allowed == (count <= 30)
+}
+
 fn add_wines(edit state: State, count: Int) {
   wine = Wine { name: label.Label("Chablis"), details: Map() }
   for i in 0..count { state.wines.put("wine{i}", wine) }
