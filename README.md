@@ -88,7 +88,7 @@ A `PATCH` keeps what it leaves out, and a null removes a price, a detail or a vi
 
 **A list's JSON** has its `customer`, its `pages`, an `index` of each `term` with its `pages`, and `unpriced`: the ids of bottles that were left off only because they have no price for that customer. A page has a `number` and `lines`. A line has `text` and a `kind` (`title`, `blank`, `heading`, `wine`, `bottle` or `index`), and one with a price has a `bottle_id`. If a bottle and its headings fit no page, the reply is 422 `page_too_short`, with `lines_needed`.
 
-A cellar may have 30 fields, 100 templates, 20,000 wines and 20,000 kinds of bottle. With every value at its 200 bytes, the longest list is about 200 MB, and takes a few seconds and about 1.5 GB of memory.
+A cellar may have 30 fields of its own, 100 templates, 20,000 wines and 20,000 kinds of bottle. With every value at its 200 bytes, the longest list is about 200 MB, and takes a few seconds and about 1.5 GB of memory.
 
 ## What's proved, and what isn't
 

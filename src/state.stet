@@ -63,7 +63,11 @@ pub State is saved_state.Stored {
     proved require kept_has_wine
 
     // A request may go over a quota, and then gets 409 with the message.
-    tx.guard_rule("field quota", fields.size() <= 30, message: "A cellar has at most 30 fields.")
+    tx.guard_rule(
+      "field quota",
+      fields.all().keys().count(name => not field.is_built_in(name)) <= 30,
+      message: "A cellar has at most 30 fields of its own.",
+    )
     tx.guard_rule(
       "template quota",
       templates.size() <= 100,
