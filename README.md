@@ -95,6 +95,7 @@ A cellar may have 30 fields of its own, 100 templates, 20,000 wines and 20,000 k
 **Proved of every finished list,** by the claims of `make` in src/list/price_list.stet:
 - Each bottle that has the stock, passes the filters and has a price for the customer is on the list once, and no other is.
 - Its line ends with that customer's price.
+- The bottles reported as `unpriced` are those that lack only that price.
 - Someone who reads down to that line, across any page breaks, finds it under a heading for each field that's grouped by and one for its wine. All that those headings hold is true of it.
 - No page has too many lines, has a line that's too wide, or ends on a heading.
 - Its `index` has each term once, and cites exactly the pages that have a bottle with that term, by the number that's printed on them.
@@ -104,7 +105,6 @@ A cellar may have 30 fields of its own, 100 templates, 20,000 wines and 20,000 k
 - The bottles that a list is made from are all the stored ones, each with its own details and then its wine's.
 - Each described detail is in one of a bottle's headings, or is kept for its own line.
 - A page that starts inside a group repeats all of its headings, if they fit.
-- The bottles reported as `unpriced` are those that lack only a price.
 - A range in the index, such as 5-7, covers just the pages that are cited.
 
 **Proved of the server:**

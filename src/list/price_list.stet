@@ -98,6 +98,16 @@ pub fn make(items: [Item], layout: Template, schema: Schema) -> PriceList {
     index.is_tidy(result.index) and is_exact(result.index, result.pages, items, layout, schema)
   }
 
+  // A bottle that the template asks for is never left off without being reported.
+  claim if succeeds {
+    result.unpriced
+      == items
+        .filter(
+          item => selection.is_asked_for(item, layout) and not selection.qualifies(item, layout)
+        )
+        .map(item => item.bottle_id)
+  }
+
   // A list is only refused if some bottle and the headings that start at it are too tall.
   claim fails
     == wording.blocks(outline.entries(sorted_offers(items, layout, schema), layout), layout, schema)
