@@ -88,7 +88,7 @@ A `PATCH` keeps what it leaves out, and a null removes a price, a detail or a vi
 
 **A list's JSON** has its `customer`, its `pages`, an `index` of each `term` with its `pages`, and `unpriced`: the ids of bottles that were left off only because they have no price for that customer. A page has a `number` and `lines`. A line has `text` and a `kind` (`title`, `blank`, `heading`, `wine`, `bottle` or `index`), and one with a price has a `bottle_id`. If a bottle and its headings fit no page, the reply is 422 `page_too_short`, with `lines_needed`.
 
-A cellar may have 30 fields of its own, 100 templates, 20,000 wines and 20,000 kinds of bottle. With every value at its 200 bytes, the longest list is about 200 MB, and takes a few seconds and about 1.5 GB of memory.
+A cellar may have 30 fields of its own, 100 templates, 20,000 wines and 20,000 kinds of bottle. With every value at its 200 bytes and the narrowest page, the longest list is about 650 MB of JSON, and takes up to ten seconds and 2.4 GB of memory. A server with too little memory for a list answers 507.
 
 ## What's proved, and what isn't
 
@@ -110,15 +110,16 @@ A cellar may have 30 fields of its own, 100 templates, 20,000 wines and 20,000 k
 **Proved of the server:**
 - Every route needs a caller who's signed in, except for logging in and the health check.
 - No route lets anyone but the owner change a field or a template, or leaves a bottle without its wine. Both are also checked on every change.
-- A sale or a delivery changes that bottle's stock by exactly its amount, and no price or other bottle. The step that saves it refuses just when there's no such bottle, or the stock would be below 0 or above 1,000,000.
+- The step that saves a sale or a delivery changes that bottle's stock by exactly the amount that it's given, and no price or other bottle. It refuses just when there's no such bottle, or the stock would be below 0 or above 1,000,000.
 
 **Where the proofs stop:**
 - They say which heading each line stands for, and which price or term is written. The words and digits themselves are only tested: how a heading, a bottle's details and a price are written, that wrapping loses none of them, and that the printed index says what `index` does.
+- They take two values for the same only if they're spelled the same. That look-alikes, such as d'Or and d’Or, are given one spelling is only tested, so filters, groups and the index rely on those tests.
 - Width is proved as the sum of a line's words and spaces (src/list/columns.stet). That this is the width that the Unicode library gives the whole line is only tested.
 - They cover the lists that are returned, and don't rule out a panic or running out of memory. They take the store and the HTTP library on trust.
 
 **Checked at run time:** the quotas, on every change.
 
-**Only tested:** the order of a list and of its index; that a group and a wine's vintages stay together; that details rise as high as they can; that the routes pick the named template, and send the list as JSON and as text; that a field in use can't be removed; signing in, and who may manage staff; simultaneous sales, retries and surviving a crash.
+**Only tested:** the order of a list and of its index; that a group and a wine's vintages stay together; that details rise as high as they can; which bottle and height a refusal names; that the routes save what was sent, pick the named template, and send the list as JSON and as text; that a field in use can't be removed; signing in, and who may manage staff; simultaneous sales, retries and surviving a crash.
 
 One test reads generated lists back from their printed text and holds them against the cellar, with filters, numbers and the owner's orderings. Another holds each customer's list against a plain record of what staff did, on a simulated server. The largest cellar is run through the real one.
