@@ -12,10 +12,11 @@ fn with_server(scene: fn()) {
   scenarios.run(main, settings: ["OWNER_NAME=owner", "OWNER_PASSWORD=owner password"], scene)
 }
 
-fn log_in(name: Str) -> TestClient {
-  as_user(name)
-    .with_login(anonymous().post("/login", "name={name}&password={name}+password", :form))
+fn try_login(name: Str) -> scenarios.Reply {
+  anonymous().post("/login", "name={name}&password={name}+password", :form)
 }
+
+fn log_in(name: Str) -> TestClient { as_user(name).with_login(try_login(name)) }
 
 fn hire(owner: TestClient, name: Str) -> TestClient {
   body = json.object().put("name", name).put("password", "{name} password").finish()
@@ -79,6 +80,71 @@ test "a new password replaces the one that the owner chose" {
     expect anonymous().post("/login", `{"name":"ann","password":"ann password"}`).status() == 401
     expect anonymous().post("/login", `{"name":"ann","password":"known only to her"}`).status()
       == 200
+  })
+}
+
+fn start_as(name: Str) {
+  start(["OWNER_NAME={name}", "OWNER_PASSWORD={name} password"])
+}
+
+fn change_field(client: TestClient) -> Int { client.put("/fields/region", `{}`).status() }
+
+test "a new owner replaces the old one, and no later start undoes that" {
+  scenarios.run(main, autostart: false, () => {
+    start_as("odile")
+    odile = log_in("odile")
+    luc = hire(odile, "luc")
+
+    start_as("marc")
+    expect odile.get("/wines").status() == 401 and try_login("odile").status() == 401
+    marc = log_in("marc")
+    expect change_field(marc) == 200 and luc.get("/wines").status() == 200
+
+    for (name, password) in [
+      ("odile", "odile password"),
+      ("luc", "luc password"),
+      ("anne", "x"),
+      ("", ""),
+    ] {
+      start(["OWNER_NAME={name}", "OWNER_PASSWORD={password}"])
+      expect change_field(marc) == 200 and change_field(luc) == 403
+      expect try_login("odile").status() == 401
+    }
+  })
+}
+
+// Starts as the earlier releases did, which added an owner for each name and removed none.
+fn earlier_release() {
+  with saved_state.Store = database.open() {
+    members.add_admin_from_env("OWNER_NAME", "OWNER_PASSWORD", database, role: 1)
+    http_config = http.Config { staff_role: 1 }
+    http.serve(
+      "127.0.0.1",
+      8090,
+      http_config,
+      sign_in,
+      http.coded_errors,
+      add_routes,
+      store: database.upkeep(),
+    )
+  }
+}
+
+fn either_release() -> u8 {
+  if Env.get("RELEASE") != "earlier" { return main() }
+  earlier_release() catch _ { return 1 }
+  0
+}
+
+test "of two owners that an earlier release saved, only the named one is left" {
+  scenarios.run(either_release, autostart: false, settings: ["RELEASE=earlier"], () => {
+    start_as("odile")
+    start_as("marc")
+    (odile, marc) = (log_in("odile"), log_in("marc"))
+    expect change_field(odile) == 200
+
+    start(["RELEASE=this"])
+    expect change_field(odile) == 401 and change_field(marc) == 200
   })
 }
 
