@@ -3,7 +3,7 @@ import json
 import tasks
 import server/access_test
 import server/request_search
-import server/scenarios { TestClient, anonymous, as_user, kill, start }
+import server/scenarios { TestClient, anonymous, as_user, kill, power_loss, start }
 import ./template { Customer }
 
 with scenarios
@@ -145,6 +145,80 @@ test "of two owners that an earlier release saved, only the named one is left" {
 
     start(["RELEASE=this"])
     expect change_field(odile) == 401 and change_field(marc) == 200
+  })
+}
+
+// Whom OWNER_NAME names. Odile is the first owner, and Luc is on her staff.
+table Named | login: Str {
+  odile     | "odile"
+  marc      | "marc"
+  anne      | "anne@example.com"
+  luc       | "luc"
+  nobody    | ""
+}
+
+type GivenPassword = valid | too_short | unset
+data Start { named: Named, in_capitals: Bool, password: GivenPassword }
+type Starts = List<Start> where it.size <= 3
+
+fn Start.settings(self) -> List<Text> {
+  name: Text = if @in_capitals { @named.login.upper_ascii() } else { @named.login }
+  password: Text = match @password {
+    :valid => "{@named.login} password"
+    :too_short => "x"
+    :unset => ""
+  }
+
+  ["OWNER_NAME={name}", "OWNER_PASSWORD={password}"]
+}
+
+test "after any starts there's an owner, those who were replaced can do nothing, and staff go on" (
+  earlier: Starts,
+  later: [Start; 5],
+) {
+  set_time_limit(5m)
+  scenarios.run(either_release, autostart: false, settings: ["RELEASE=earlier"], () => {
+    start_as("odile")
+    var clients: List<(Named, TestClient)> = [(:odile, log_in("odile"))]
+    var owners: List<Named> = [:odile]
+    luc = hire(clients[0].1, "luc")
+    wine = create(luc, "/wines", `{"name":"Fixin"}`)
+
+    for at, next in earlier + later {
+      is_earlier = at < earlier.size
+      power_loss()
+      start(next.settings() + [if is_earlier { "RELEASE=earlier" } else { "RELEASE=this" }])
+
+      is_new = next.named is not :luc | :nobody and clients.all(((who, _)) => who != next.named)
+      if is_new and next.password is :valid {
+        owners.push(next.named)
+        clients.push((next.named, log_in(next.named.login)))
+      }
+
+      if owners.has(next.named) and not is_earlier { owners = [next.named] }
+
+      expect clients.any(((_, client)) => change_field(client) == 200)
+      for (who, client) in clients {
+        status = if owners.has(who) { 200 } else { 401 }
+        expect change_field(client) == status and try_login(who.login).status() == status
+      }
+
+      expect luc.get("/wines/{wine}").status() == 200 and change_field(luc) == 403
+    }
+  })
+}
+
+test "whatever fails during a start, the old owner is gone before a request is answered" {
+  with_server(() => {
+    first = log_in("owner")
+    simulate(() => start_as("marc"))
+
+    // A failure may have kept Marc's account from being made.
+    is_replaced = try_login("marc").status() == 200
+    expect change_field(first) == if is_replaced { 401 } else { 200 }
+
+    start([])
+    expect change_field(first) == 401 and change_field(log_in("marc")) == 200
   })
 }
 
