@@ -8,7 +8,6 @@
 - **May a page have prices without their wine's name?** Here it may, if the repeated headings would leave no room for the bottle: they're all dropped. That takes a very short page, such as 6 lines with two groups and a long name. The list could be refused instead.
 - **How are two wines of one name told apart?** Only by the fields that the template groups by or describes. Without the producer, two "Brut" get the same heading over different prices, in the order that they were entered. The list could add a detail that differs.
 - **Should the plain text report unpriced bottles?** Here only the JSON does, since the text goes to customers. So someone who only prints the text isn't told that a bottle was left off.
-- **Can an owner be replaced?** Starting with a new `OWNER_NAME` adds a second owner, which is the only way back from a lost password. The first keeps their access, isn't in `GET /staff`, and can't be removed.
 
 ## Rules that must always hold
 1. Every qualifying bottle is on the list exactly once, and no other bottle is.
@@ -18,9 +17,13 @@
 5. The index gives exactly the pages on which each of its terms has a bottle.
 6. Only the owner changes fields, orderings and templates, and only the owner and staff see or change the cellar.
 7. A change of stock that was acknowledged counts once, and stock is never negative.
+8. A replaced owner can do nothing, and no start leaves the cellar without an owner.
 
 ## Other rules that a user would notice
 - One server holds one cellar. Lists aren't public, since they show trade prices.
+- Owners' names are compared as at login, whatever their case. A replaced owner's name may be given to a staff member.
+- A new cellar that's started with no `OWNER_NAME` has no accounts, so nobody can use it until a start names its owner.
+- If the other owners can't be removed, as on a full disk, the server doesn't start.
 - The owner chooses a new staff member's first password, so could sign in as them until they change it.
 - Groups follow the field's order. Values that it leaves out come next, alphabetically, whatever their case and accents. Bottles with no value come last, under "Non précisé".
 - Within a group, wines go by name, and a wine's bottles by vintage, oldest first, and then by size.

@@ -13,6 +13,14 @@ The first start makes the owner's account. `HOST` and `PORT` (127.0.0.1:8080) sa
 
 Back that folder up before you install a new release, since an older one may no longer read it. If a new one won't start because two bottles share a key, they were entered with two spellings of one size. Its log names them, and you can remove one with the older release.
 
+### If the owner's password is lost or stolen
+
+Restart with an `OWNER_NAME` that no owner has ever had and no staff member has, and a new `OWNER_PASSWORD`. Before it answers any request, the server makes that account and removes every other owner's, so their passwords and tokens stop working. Staff, their sessions and the cellar stay as they are.
+
+Then sign in, to be sure that it worked. If `OWNER_NAME` is unset, or names a staff member or a removed owner, or the account can't be made (its password may be too short), the server starts with no account changed. Last, look at `GET /staff`, and remove anyone whom a thief added or whose password they may know.
+
+Naming an owner who already exists also removes any others, but doesn't change that owner's password. An owner who can still sign in may use `POST /password` instead.
+
 ## A first list
 
 ```sh

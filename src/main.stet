@@ -10,6 +10,7 @@ import server/http
 import server/members
 import server/saved_state
 import ./access
+import ./ownership
 import ./routes/accounts
 import ./routes/fields
 import ./routes/wines
@@ -54,7 +55,7 @@ fn main() {
   // Check the settings first, since opening the data may upgrade it, and that can't be undone.
   http_config.validate(host)
   with saved_state.Store = database.open() {
-    members.add_admin_from_env("OWNER_NAME", "OWNER_PASSWORD", database, role: access.owner_role)
+    ownership.settle()
     cores.each(config.core_count(port), _ => {
       http.serve(
         host,

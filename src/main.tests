@@ -113,6 +113,18 @@ test "a new owner replaces the old one, and no later start undoes that" {
   })
 }
 
+test "a replaced owner doesn't come back under another spelling of their name" {
+  spelling = each("élise", "E\u{301}lise", "ÉLISE")
+  with_server(() => {
+    start_as("Élise")
+    start_as("marc")
+    marc = log_in("marc")
+
+    start_as(spelling)
+    expect try_login(spelling).status() == 401 and change_field(marc) == 200
+  })
+}
+
 // Starts as the earlier releases did, which added an owner for each name and removed none.
 fn earlier_release() {
   with saved_state.Store = database.open() {
@@ -219,6 +231,16 @@ test "whatever fails during a start, the old owner is gone before a request is a
 
     start([])
     expect change_field(first) == 401 and change_field(log_in("marc")) == 200
+  })
+}
+
+test "a start that replaces nobody needs no room on the disk" {
+  with_server(() => {
+    owner = log_in("owner")
+    kill()
+    scenarios.set_disk_fault(:full)
+    start([])
+    expect owner.get("/wines").status() == 200
   })
 }
 

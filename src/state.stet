@@ -24,12 +24,14 @@ pub BottleIndexes is store.Indexes<Text, Bottle> {
   }
 }
 
-// Fields and templates are kept by name, and wines and bottles by id.
+// Fields and templates are kept by name, and wines and bottles by id. `former_owners` has the
+// `unicode.name_key` of each owner who was replaced.
 pub type State {
   pub fields: store.Table<Text, Frozen<Field>> = store.Table(),
   pub templates: store.Table<Text, Template> = store.Table(),
   pub wines: store.Table<Text, Wine, store.InMemory, WineIndexes> = store.Table(),
   pub bottles: store.Table<Text, Bottle, store.InMemory, BottleIndexes> = store.Table(),
+  pub former_owners: Set<Text> = Set(),
 }
 
 pub State is store.Tables
@@ -44,7 +46,7 @@ pub State is saved_state.Stored {
   // This runs after every change, whichever route made it. If a rule is broken, nothing is saved.
   fn rules(before: State, after: State, edit tx: Tx) {
     // A new table won't compile until it's listed here.
-    State { fields, templates, wines, bottles } = after
+    State { fields, templates, wines, bottles, former_owners: _ } = after
 
     same_layout = fields.all_changes(before.fields, (_, _, _) => false)
       and templates.all_changes(before.templates, (_, _, _) => false)
