@@ -558,6 +558,67 @@ test "a list is refused if a bottle and its headings fit no page, and says what 
   })
 }
 
+fn offer_to_shops(client: TestClient, wine: Str, vintage: Int, euros: Int) -> Text {
+  body = json.object()
+    .put("vintage", vintage)
+    .put("size", "75 cl")
+    .put("stock", 6)
+    .object("prices", json.object().put("shop", euros))
+  create(client, "/wines/{wine}/bottles", body.finish())
+}
+
+fn lay_out_for_shops(owner: TestClient, group_by: [Text], describe: [Text] = [], lines: Int = 60) {
+  body = json.object()
+    .put("title", "Tarif")
+    .put("customer", "shop")
+    .put("group_by", group_by)
+    .put("describe", describe)
+    .object("page", json.object().put("width", 40).put("lines", lines))
+  expect owner.put("/templates/shops", body.finish()).status() == 200
+}
+
+fn expect_refusal(client: TestClient, bottle: Str, lines_needed: Int) {
+  for path in ["/lists/shops", "/lists/shops/text"] {
+    reply = client.get(path)
+    expect reply.status() == 422 and reply.text_at("error") == "page_too_short"
+    expect reply.text_at("bottle_id") == bottle and reply.int_at("lines_needed") == lines_needed
+  }
+}
+
+test "a page has to have room for a bottle's repeated headings" {
+  with_server(() => {
+    owner = open_cellar()
+    expect owner.put("/fields/appellation", `{}`).status() == 200
+    wine = create(
+      owner,
+      "/wines",
+      `{"name":"Les Saint-Georges Vieilles Vignes",`
+        + `"details":{"region":"Bourgogne","appellation":"Nuits"}}`,
+    )
+    lay_out_for_shops(owner, ["region", "appellation"], lines: 6)
+    _ = offer_to_shops(owner, wine, 2019, 80)
+    expect owner.get("/lists/shops").status() == 200
+
+    second = offer_to_shops(owner, wine, 2020, 95)
+    expect_refusal(owner, second, 7)
+    _ = offer_to_shops(owner, wine, 2021, 99)
+    expect_refusal(owner, second, 7)
+
+    lay_out_for_shops(owner, ["region", "appellation"], lines: 7)
+    expect owner.get("/lists/shops").json_at("index.0.pages") == "[1,2]"
+    expect owner.get("/lists/shops/text").body.split('\u{c}').get(1) == """
+      Tarif                               p. 2
+      ----------------------------------------
+      Bourgogne (suite)
+        Nuits (suite)
+          Les Saint-Georges Vieilles Vignes
+              (suite)
+            2021, 75 cl .............. 99,00 €
+
+      """
+  })
+}
+
 test "a field can't be changed or removed from under a bottle's own detail" {
   with_server(() => {
     owner = open_cellar()
