@@ -88,7 +88,11 @@ pub fn make(items: [Item], layout: Template, schema: Schema) -> PriceList {
     )
   }
 
+  // It reads truly from cover to cover, and so does any page on its own.
   claim if succeeds { reads_truly(lines_of(result.pages), items, layout) }
+  claim if succeeds {
+    every page in result.pages { reads_truly(page.lines, items, layout) }
+  }
 
   claim if succeeds {
     every at, page in result.pages { is_sound(page, at + 1, layout.page) }

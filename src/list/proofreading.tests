@@ -188,13 +188,13 @@ fn facts_in(text: Str) -> List<Text> {
   facts
 }
 
-// Finds what each bottle is beneath by the indentation alone.
+// Finds what each bottle is beneath by the indentation alone. All of that has to be on its page.
 fn read_bottles(list: PriceList) -> List<SeenBottle> {
   var seen = List<SeenBottle>(), headings = List<SeenHeading>(), serial = 0
   for page in list.pages {
     if page.lines.any(line => line.kind is :index) { continue }
     lines = page.lines[2..].filter(line => not line.text.is_empty())
-    var at = 0
+    var at = 0, depths_on_page = Set<Int>()
     while at < lines.size {
       indent = indent_of(lines[at].text)
       var text = copy lines[at].text
@@ -206,6 +206,7 @@ fn read_bottles(list: PriceList) -> List<SeenBottle> {
 
       words = facts_in(text)
       if text.ends_with("€") {
+        expect depths_on_page.size == headings.size
         id = lines[at - 1].bottle_id else panic("a price has no bottle")
         seen.push(SeenBottle {
           id,
@@ -216,10 +217,12 @@ fn read_bottles(list: PriceList) -> List<SeenBottle> {
         })
       } else if text.ends_with("(suite)") {
         expect headings[indent / 2].words == words
+        depths_on_page.add(indent / 2)
       } else {
         serial += 1
         headings.truncate(indent / 2)
         headings.push(SeenHeading { serial, words })
+        depths_on_page.add(indent / 2)
       }
     }
 
