@@ -3,9 +3,7 @@
 ## Open questions about the spec
 - **Which bottles qualify?** Here, those that pass the template's filters, have at least its `min_stock` (1 unless it says otherwise) and have a price for its kind of customer. A bottle that lacks only that price is left off and reported. It never gets another customer's price.
 - **Is a customer a kind of buyer, or one buyer?** Here it's a kind: restaurant, shop or private. Each price is printed as staff typed it, and no VAT is worked out.
-- **What if a bottle and the headings that start at it are taller than a page?** No layout could keep the rules, so the list is refused, and the reply names the bottle and the height that it needs. If that's over the limit of 500 lines, only a wider page or fewer details will do.
 - **How far are vintages folded?** A wine is named once in its group, with a line beneath it for each vintage and size. Vintages at the same price still get a line each.
-- **May a page have prices without their wine's name?** Here it may, if the repeated headings would leave no room for the bottle: they're all dropped. That takes a very short page, such as 6 lines with two groups and a long name. The list could be refused instead.
 - **How are two wines of one name told apart?** Only by the fields that the template groups by or describes. Without the producer, two "Brut" get the same heading over different prices, in the order that they were entered. The list could add a detail that differs.
 - **Should the plain text report unpriced bottles?** Here only the JSON does, since the text goes to customers. So someone who only prints the text isn't told that a bottle was left off.
 
@@ -18,6 +16,7 @@
 6. Only the owner changes fields, orderings and templates, and only the owner and staff see or change the cellar.
 7. A change of stock that was acknowledged counts once, and stock is never negative.
 8. A replaced owner can do nothing, and no start leaves the cellar without an owner.
+9. Every price has its wine's heading and all of its groups' headings above it on the same page.
 
 ## Other rules that a user would notice
 - One server holds one cellar. Lists aren't public, since they show trade prices.
@@ -31,7 +30,7 @@
 - A bottle with no value for a field passes a `none_of`, and fails the other filters.
 - A bottle's own detail takes the place of its wine's. So a wine whose bottles fall in several groups is named in each, with those bottles.
 - Vintage and size stay on the bottle's line, unless the template groups by them or describes them. Nothing is lifted into the title.
-- A page that starts inside a group repeats its headings, marked "(suite)", if they fit.
+- A page that starts inside a group repeats all of its headings, marked "(suite)".
 - A page's `lines` include its two title lines, and short pages aren't padded. A title has to leave 10 columns for the page number. If a later version of Unicode makes a saved title too wide, its last words are left off.
 - Other long text is wrapped and never cut off. Width is counted in a terminal's columns.
 - The index starts on a new page after the list. It's alphabetical even for numbers and fields with an order, so 12° is before 9,5°. Values that print alike, such as two wines' name, share an entry.

@@ -94,7 +94,9 @@ A `PATCH` keeps what it leaves out, and a null removes a price, a detail or a vi
 | `index_by` | Up to 4 fields, whose values make the index | `["name"]` |
 | `page` | Its `width` (40 to 200) and `lines` (6 to 500) | 72 and 60 |
 
-**A list's JSON** has its `customer`, its `pages`, an `index` of each `term` with its `pages`, and `unpriced`: the ids of bottles that were left off only because they have no price for that customer. A page has a `number` and `lines`. A line has `text` and a `kind` (`title`, `blank`, `heading`, `wine`, `bottle` or `index`), and one with a price has a `bottle_id`. If a bottle and its headings fit no page, the reply is 422 `page_too_short`, with `lines_needed`.
+**A list's JSON** has its `customer`, its `pages`, an `index` of each `term` with its `pages`, and `unpriced`: the ids of bottles that were left off only because they have no price for that customer. A page has a `number` and `lines`. A line has `text` and a `kind` (`title`, `blank`, `heading`, `wine`, `bottle` or `index`), and one with a price has a `bottle_id`.
+
+**A page has to have room for any bottle:** the two title lines, all of its headings as they'd print at the top of a page, with "(suite)" on those that began earlier, and its own lines. That holds whether or not a page would start there. Otherwise the reply is 422 `page_too_short`, with the `bottle_id` that needs most (the first in the list, on a tie) and its `lines_needed`. Above 500, the message says to widen the page or print fewer details.
 
 A cellar may have 30 fields of its own, 100 templates, 20,000 wines and 20,000 kinds of bottle. With every value at its 200 bytes and the narrowest page, the longest list is about 650 MB of JSON, and takes up to ten seconds and 2.4 GB of memory. A server with too little memory for a list answers 507.
 
@@ -104,20 +106,20 @@ A cellar may have 30 fields of its own, 100 templates, 20,000 wines and 20,000 k
 - Each bottle that has the stock, passes the filters and has a price for the customer is on the list once, and no other is.
 - Its line ends with that customer's price.
 - The bottles reported as `unpriced` are those that lack only that price.
-- Someone who reads down to that line, across any page breaks, finds it under a heading for each field that's grouped by and one for its wine. All that those headings hold is true of it.
+- Someone who reads down to that line, from the top of its own page or from the start of the list, finds it under a heading for each field that's grouped by and one for its wine. All that those headings hold is true of it.
 - No page has too many lines, has a line that's too wide, or ends on a heading.
 - Its `index` has each term once, and cites exactly the pages that have a bottle with that term, by the number that's printed on them.
-- A list is refused just when some bottle's lines and the headings that start at it, once wrapped, are taller than a page allows.
+- A list is refused just when some bottle's lines and all of its headings, as they're wrapped for the top of a page, are taller than a page allows. The refusal has the first of the tallest, and its height.
 
 **Proved of single steps:**
 - The bottles that a list is made from are all the stored ones, each with its own details and then its wine's.
 - Each described detail is in one of a bottle's headings, or is kept for its own line.
-- A page that starts inside a group repeats all of its headings, if they fit.
 - A range in the index, such as 5-7, covers just the pages that are cited.
 
 **Proved of the server:**
 - Every route needs a caller who's signed in, except for logging in and the health check.
 - No route lets anyone but the owner change a field or a template, or leaves a bottle without its wine. Both are also checked on every change.
+- Given the account that `OWNER_NAME` names, the accounts that are chosen for removal are all the other owners' if it's an owner's, and otherwise none.
 - The step that saves a sale or a delivery changes that bottle's stock by exactly the amount that it's given, and no price or other bottle. It refuses just when there's no such bottle, or the stock would be below 0 or above 1,000,000.
 
 **Where the proofs stop:**
@@ -128,6 +130,6 @@ A cellar may have 30 fields of its own, 100 templates, 20,000 wines and 20,000 k
 
 **Checked at run time:** the quotas, on every change.
 
-**Only tested:** the order of a list and of its index; that a group and a wine's vintages stay together; that details rise as high as they can; which bottle and height a refusal names; that the routes save what was sent, pick the named template, and send the list as JSON and as text; that a field in use can't be removed; signing in, and who may manage staff; simultaneous sales, retries and surviving a crash.
+**Only tested:** the order of a list and of its index; that a group and a wine's vintages stay together; that details rise as high as they can; a refusal's message; that the routes save what was sent, pick the named template, and send the list or its refusal as JSON and as text; that a field in use can't be removed; signing in, and who may manage staff; that a start finds the named account, removes the chosen ones before it answers, and never brings them back; simultaneous sales, retries and surviving a crash.
 
 One test reads generated lists back from their printed text and holds them against the cellar, with filters, numbers and the owner's orderings. Another holds each customer's list against a plain record of what staff did, on a simulated server. The largest cellar is run through the real one.

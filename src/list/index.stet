@@ -185,7 +185,7 @@ fn add_page(edit index: Map<Text, List<Int>>, terms: [Text], page: Int) {
 }
 
 pub spec fn is_index_block(block: Block, width: Int, room: Int) -> Bool {
-  block.headings.size + block.body.size <= room
+  block.lines().size <= room
     and wording.all_fit(block.lines(), width)
     and every line in block.lines() { reading.is_plain(line) }
 }

@@ -44,24 +44,22 @@ spec fn is_sound_page(lines: [Line], room: Int) -> Bool {
   0 < lines.size <= room and lines[lines.size - 1].kind is :bottle | :index
 }
 
-// A page has every line of its blocks. It only adds the first one's repeated headings, if there's
-// room for them, and a blank line before each later group.
-pub spec fn laid_out(blocks: [Block], room: Int) -> [Line] {
+// A page has every line of its blocks. It only adds the first one's repeated headings, and a blank
+// line before each later group.
+pub spec fn laid_out(blocks: [Block]) -> [Line] {
   block = blocks.last() else return []
   own = block.headings + block.body
-  if blocks.size == 1 {
-    return if block.repeated.size + own.size <= room { block.repeated + own } else { own }
-  }
+  if blocks.size == 1 { return block.repeated + own }
 
-  above = laid_out(blocks[..blocks.size - 1], room)
+  above = laid_out(blocks[..blocks.size - 1])
   starts_group = block.headings.size > 0 and block.headings[0].kind is :heading
   if starts_group { above + [Line { kind: :blank, text: "" }] + own } else { above + own }
 }
 
 // Fills each page with as many blocks as fit in `room` lines.
 pub fn paginate(blocks: [Block], room: Int) -> List<Page> {
-  require every block in blocks { block.headings.size + block.body.size <= room }
-  proved require every block in blocks { block.headings.size + block.body.size <= room }
+  require every block in blocks { block.height() <= room }
+  proved require every block in blocks { block.height() <= room }
   claim every page in result { is_sound_page(page.lines, room) }
 
   // No bottle is lost, repeated or moved at a page break.
@@ -69,13 +67,13 @@ pub fn paginate(blocks: [Block], room: Int) -> List<Page> {
 
   // Nor is a heading.
   claim result.flat_map(page => page.blocks) == blocks
-  claim every page in result { page.lines == laid_out(page.blocks, room) }
+  claim every page in result { page.lines == laid_out(page.blocks) }
 
   // No break puts a bottle under other headings than it would have had.
   claim if repeats_truly(blocks) {
     read_from_top(result.flat_map(page => page.lines)) == read_from_top(unbroken(blocks))
   } by {
-    reading.pages_read_unbroken(result, room)
+    reading.pages_read_unbroken(result)
   }
 
   var pages = List<Page>(), lines = List<Line>()
@@ -86,17 +84,17 @@ pub fn paginate(blocks: [Block], room: Int) -> List<Page> {
       == blocks[..at].flat_map(done => done.body)
     invariant 0 <= first <= at and lines.is_empty() == (first == at)
     invariant pages.flat_map(page => page.blocks) == blocks[..first]
-    invariant lines == laid_out(blocks[first..at], room)
+    invariant lines == laid_out(blocks[first..at])
 
     further_down = block.further_down()
     if lines.is_empty() {
-      lines = block.at_top(room)
+      lines = block.at_top()
     } else if lines.size + further_down.size <= room {
       lines.append(further_down)
     } else {
       pages.push(Page { lines, blocks: proof_only(blocks[first..at]) })
       spec first = at
-      lines = block.at_top(room)
+      lines = block.at_top()
     }
   }
 
@@ -109,14 +107,14 @@ pub fn paginate(blocks: [Block], room: Int) -> List<Page> {
 
 pub spec fn Block.lines(self) -> [Line] { @repeated + @headings + @body }
 
-pub fn Block.height(self) -> Int { @headings.size + @body.size }
+// The room that the block needs at the top of a page.
+pub fn Block.height(self) -> Int { @repeated.size + @headings.size + @body.size }
 
-// The repeated headings give way if the page has no room for them.
-fn Block.at_top(self, room: Int) -> List<Line> {
-  claim if @headings.size + @body.size <= room { is_sound_page(result, room) }
+fn Block.at_top(self) -> List<Line> {
+  claim is_sound_page(result, @height())
   claim content(result) == @body
 
-  if @repeated.size + @height() <= room { @repeated + @headings + @body } else { @headings + @body }
+  @repeated + @headings + @body
 }
 
 // A blank line sets a new group apart from what's above it.

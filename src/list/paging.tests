@@ -21,9 +21,10 @@ test "a heading moves to the next page with its first bottle" {
   expect shown(blocks, 4) == ["A1", "B2"]
 }
 
-test "a page that starts inside a group repeats its headings, if they fit" {
+test "a page that starts inside a group repeats its headings" {
   blocks = [block("", "A", "1"), block("a", "", "22"), block("a", "", "333")]
-  expect shown(blocks, 3) == ["A1", "a22", "333"]
+  expect shown(blocks[..2], 3) == ["A1", "a22"]
+  expect shown(blocks, 4) == ["A122", "a333"]
 }
 
 expect shown([], 3).is_empty()

@@ -77,6 +77,16 @@ spec fn is_sound(page: NumberedPage, number: Int, size: PageSize) -> Bool {
     and every line in page.lines { columns(line.text) <= size.width }
 }
 
+// Whether a refusal has the first of the bottles that need most lines, and that height.
+spec fn names_tallest(short: PageTooShort, offers: [Offer], blocks: [Block]) -> Bool {
+  offers.size == blocks.size and any at, block in blocks {
+    short.bottle_id == offers[at].item.bottle_id
+      and short.lines_needed == 2 + block.lines().size
+      and blocks.all(other => other.lines().size <= block.lines().size)
+      and blocks[..at].all(earlier => earlier.lines().size < block.lines().size)
+  }
+}
+
 pub fn make(items: [Item], layout: Template, schema: Schema) -> PriceList {
   proved require items.all_distinct(item => item.bottle_id)
 
@@ -112,10 +122,14 @@ pub fn make(items: [Item], layout: Template, schema: Schema) -> PriceList {
         .map(item => item.bottle_id)
   }
 
-  // A list is only refused if some bottle and the headings that start at it are too tall.
+  // A list is only refused if some bottle and its headings are too tall for the top of a page.
   claim fails
     == wording.blocks(outline.entries(sorted_offers(items, layout, schema), layout), layout, schema)
-      .any(block => 2 + block.headings.size + block.body.size > layout.page.lines)
+      .any(block => 2 + block.lines().size > layout.page.lines)
+  claim if fails short {
+    listed = sorted_offers(items, layout, schema)
+    names_tallest(short, listed, wording.blocks(outline.entries(listed, layout), layout, schema))
+  }
 
   offers = sorted_offers(items, layout, schema)
   entries = outline.entries(offers, layout)
@@ -133,15 +147,17 @@ pub fn make(items: [Item], layout: Template, schema: Schema) -> PriceList {
   pages = paging.paginate(blocks, room)
   index_entries = index.entries(pages, offers, layout, schema)
   index_pages = paging.paginate(index.blocks(index_entries, layout.page.width, room), room)
-  proof pages_keep(pages, room, line => columns(line.text) <= layout.page.width)
-  proof pages_keep(index_pages, room, line => columns(line.text) <= layout.page.width)
-  proof pages_keep(index_pages, room, line => is_plain(line))
+  proof pages_keep(pages, line => columns(line.text) <= layout.page.width)
+  proof pages_keep(index_pages, line => columns(line.text) <= layout.page.width)
+  proof pages_keep(index_pages, line => is_plain(line))
   proof index_is_skipped(pages, index_pages)
   spec front = pages
   spec back = index_pages
   finished = numbered(pages + index_pages, layout)
   proof numbering_is_skipped(finished, front + back)
   proof shows_entries(lines_of(finished), entries, offers, items, layout)
+  proof sheets_stand_alone(finished, front, back)
+  proof each_reads_truly(finished, items, layout)
   proof index_stays_exact(index_entries, finished, front, back, offers, items, layout, schema)
   PriceList {
     customer: layout.customer,

@@ -51,18 +51,41 @@ pub proof fn skips_plain(start: Reading, lines: [Line]) {
   claim start.after(lines) == start
 }
 
+// Such a line closes every heading that was open.
+pub spec fn is_outermost(line: Line) -> Bool {
+  line.bottle_id is none and line.states is some(placed) and placed.depth == 0
+}
+
+pub spec fn starts_outermost(lines: [Line]) -> Bool { lines.size > 0 and is_outermost(lines[0]) }
+
+pub spec fn has_outermost(lines: [Line]) -> Bool {
+  any line in lines { is_outermost(line) }
+}
+
+// Whether each price is below an outermost heading, so that no earlier page has a bearing on it.
+pub spec fn stands_alone(lines: [Line]) -> Bool {
+  every at, line in lines { line.bottle_id is none or has_outermost(lines[..at]) }
+}
+
+pub proof fn starts_afresh(start: Reading, lines: [Line]) {
+  claim if has_outermost(lines) { start.after(lines).open == read_from_top(lines).open }
+  decreases lines.size
+
+  if lines.size > 0 { starts_afresh(start, lines[..lines.size - 1]) }
+}
+
 // A page reads as its blocks would have without the break.
-proof fn page_reads_unbroken(earlier: [Block], blocks: [Block], room: Int) {
+proof fn page_reads_unbroken(earlier: [Block], blocks: [Block]) {
   require repeats_truly(earlier + blocks)
   claim repeats_truly(earlier)
-  claim read_from_top(unbroken(earlier)).after(paging.laid_out(blocks, room))
+  claim read_from_top(unbroken(earlier)).after(paging.laid_out(blocks))
     == read_from_top(unbroken(earlier + blocks))
   decreases blocks.size
 
   if blocks.last() is some(block) {
     above = blocks[..blocks.size - 1]
     prove (earlier + blocks)[..(earlier + blocks).size - 1] == earlier + above
-    page_reads_unbroken(earlier, above, room)
+    page_reads_unbroken(earlier, above)
     start = read_from_top(unbroken(earlier))
     so_far = read_from_top(unbroken(earlier + above))
     own = block.headings + block.body
@@ -72,16 +95,16 @@ proof fn page_reads_unbroken(earlier: [Block], blocks: [Block], room: Int) {
     reads_on(so_far, block.repeated, own)
     reads_on(so_far, block.headings, block.body)
     reads_on(so_far.after(block.repeated), block.headings, block.body)
-    reads_on(start, paging.laid_out(above, room), own)
-    reads_on(start, paging.laid_out(above, room), blank)
-    reads_on(start, paging.laid_out(above, room) + blank, own)
+    reads_on(start, paging.laid_out(above), own)
+    reads_on(start, paging.laid_out(above), blank)
+    reads_on(start, paging.laid_out(above) + blank, own)
     skips_plain(so_far, blank)
   }
 }
 
 // No page break changes which headings a price is read under.
-pub proof fn pages_read_unbroken(pages: [paging.Page], room: Int) {
-  require every page in pages { page.lines == paging.laid_out(page.blocks, room) }
+pub proof fn pages_read_unbroken(pages: [paging.Page]) {
+  require every page in pages { page.lines == paging.laid_out(page.blocks) }
   require repeats_truly(pages.flat_map(page => page.blocks))
   claim read_from_top(pages.flat_map(page => page.lines))
     == read_from_top(unbroken(pages.flat_map(page => page.blocks)))
@@ -89,8 +112,8 @@ pub proof fn pages_read_unbroken(pages: [paging.Page], room: Int) {
 
   if pages.last() is some(last) {
     earlier = pages[..pages.size - 1]
-    page_reads_unbroken(earlier.flat_map(page => page.blocks), last.blocks, room)
-    pages_read_unbroken(earlier, room)
+    page_reads_unbroken(earlier.flat_map(page => page.blocks), last.blocks)
+    pages_read_unbroken(earlier)
     reads_on(Reading { open: [], seen: [] }, earlier.flat_map(page => page.lines), last.lines)
   }
 }

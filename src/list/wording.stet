@@ -43,11 +43,12 @@ pub fn blocks(entries: [Entry], layout: Template, schema: Schema) -> List<Block>
 
   claim reads_as(unbroken(result), entries) and repeats_truly(result)
 
-  // A page that starts at a block and repeats its headings has them all.
+  // A page that starts at a block has all of its headings.
   claim result.size == entries.size and every at, block in result {
     read_from_top(block.repeated + block.headings).open == entries[at].headings
   }
 
+  claim every block in result { reading.starts_outermost(block.lines()) }
   claim every block in result { all_fit(block.lines(), layout.page.width) }
 
   var found = List<Block>(), open = List<OpenHeading>()
@@ -58,6 +59,8 @@ pub fn blocks(entries: [Entry], layout: Template, schema: Schema) -> List<Block>
     invariant found.size == done and every at, block in found {
       read_from_top(block.repeated + block.headings).open == entries[at].headings
     }
+
+    invariant every block in found { reading.starts_outermost(block.lines()) }
 
     var kept = 0
     while kept < open.size and open[kept].heading == entry.headings[kept] { kept += 1 }
@@ -70,6 +73,7 @@ pub fn blocks(entries: [Entry], layout: Template, schema: Schema) -> List<Block>
     for depth in kept..entry.headings.size {
       invariant opens(headings, entry.headings[kept..depth], kept)
       invariant all_fit(headings, layout.page.width)
+      invariant depth == 0 or reading.starts_outermost(repeated + headings)
       invariant open.map(earlier => earlier.heading) == entry.headings[..depth]
 
       heading = entry.headings[depth]
@@ -100,6 +104,7 @@ proof fn repeats_open(open: [OpenHeading], width: Int) {
   require are_repeats(open, width)
   claim opens(open.flat_map(earlier => earlier.repeat), open.map(earlier => earlier.heading), 0)
   claim all_fit(open.flat_map(earlier => earlier.repeat), width)
+  claim open.is_empty() or reading.starts_outermost(open.flat_map(earlier => earlier.repeat))
   decreases open.size
 
   if open.last() is some(last) {

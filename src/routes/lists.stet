@@ -8,6 +8,7 @@ import /src/field { Name }
 import /src/list/price_list { PageTooShort, PriceList }
 import /src/list/selection { Item }
 import /src/state { database, State }
+import /src/template { Height }
 
 pub fn add_routes(edit router: http.Router<Text>) {
   // These limits leave room for the longest list that the quotas allow.
@@ -57,10 +58,16 @@ data Refusal is Json { error: Text, message: Text, bottle_id: Text, lines_needed
 fn refusal(short: PageTooShort) -> Response {
   body = Refusal {
     error: "page_too_short",
-    message: "A bottle and its headings don't fit on one page.",
+    message: refusal_message(short.lines_needed),
     bottle_id: short.bottle_id,
     lines_needed: short.lines_needed,
   }
 
   http.json(422, json.encode(body))
+}
+
+fn refusal_message(lines_needed: Int) -> Text {
+  problem = "A bottle and its headings don't fit on one page."
+  if Height.of(lines_needed) is not none { return problem }
+  "{problem} No page can be that long, so widen the page or print fewer details."
 }

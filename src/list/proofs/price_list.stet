@@ -27,9 +27,9 @@ spec fn is_header(lines: [Line], number: Int, width: Int) -> Bool {
 }
 
 // What's true of a blank line and of each block's lines is true of each page's.
-proof fn pages_keep(pages: [Page], room: Int, holds: fn(Line) -> Bool) {
+proof fn pages_keep(pages: [Page], holds: fn(Line) -> Bool) {
   require holds(Line { kind: :blank, text: "" })
-  require every page in pages { page.lines == paging.laid_out(page.blocks, room) }
+  require every page in pages { page.lines == paging.laid_out(page.blocks) }
   require every block in pages.flat_map(page => page.blocks) {
     every line in block.lines() { holds(line) }
   }
@@ -41,20 +41,20 @@ proof fn pages_keep(pages: [Page], room: Int, holds: fn(Line) -> Bool) {
   prove every page in pages {
     every line in page.lines { holds(line) }
   } by {
-    page_keeps(page.blocks, room, holds)
+    page_keeps(page.blocks, holds)
   }
 }
 
-proof fn page_keeps(blocks: [Block], room: Int, holds: fn(Line) -> Bool) {
+proof fn page_keeps(blocks: [Block], holds: fn(Line) -> Bool) {
   require holds(Line { kind: :blank, text: "" })
   require every block in blocks {
     every line in block.lines() { holds(line) }
   }
 
-  claim every line in paging.laid_out(blocks, room) { holds(line) }
+  claim every line in paging.laid_out(blocks) { holds(line) }
   decreases blocks.size
 
-  if blocks.size > 1 { page_keeps(blocks[..blocks.size - 1], room, holds) }
+  if blocks.size > 1 { page_keeps(blocks[..blocks.size - 1], holds) }
 }
 
 proof fn numbering_is_skipped(sheets: [NumberedPage], pages: [Page]) {
@@ -146,6 +146,77 @@ proof fn shows_entries(
   prove lines.filter_map(line => line.bottle_id) == offered.map(item => item.bottle_id)
   prove every at, seen in read_from_top(lines).seen {
     seen.line.bottle_id == offers[at].item.bottle_id and is_true_to(seen, offers[at].item, layout)
+  }
+}
+
+proof fn page_stands_alone(blocks: [Block]) {
+  require every block in blocks { reading.starts_outermost(block.lines()) }
+  claim blocks.is_empty() or reading.starts_outermost(paging.laid_out(blocks))
+  decreases blocks.size
+
+  if blocks.size > 1 { page_stands_alone(blocks[..blocks.size - 1]) }
+}
+
+proof fn sheets_stand_alone(sheets: [NumberedPage], pages: [Page], index_pages: [Page]) {
+  require sheets.size == pages.size + index_pages.size
+  require every at, sheet in sheets { adds_header(sheet, (pages + index_pages)[at]) }
+  require every page in pages { page.lines == paging.laid_out(page.blocks) }
+  require every block in pages.flat_map(page => page.blocks) {
+    reading.starts_outermost(block.lines())
+  }
+
+  require every page in index_pages {
+    every line in page.lines { is_plain(line) }
+  }
+
+  claim every sheet in sheets { reading.stands_alone(sheet.lines) }
+
+  prove every page in pages {
+    page.lines.is_empty() or reading.starts_outermost(page.lines)
+  } by {
+    page_stands_alone(page.blocks)
+  }
+
+  prove every at, sheet in sheets { reading.stands_alone(sheet.lines) } by {
+    sheet_stands_alone(sheet, (pages + index_pages)[at])
+  }
+}
+
+proof fn sheet_stands_alone(sheet: NumberedPage, page: Page) {
+  require adds_header(sheet, page)
+  require reading.starts_outermost(page.lines) or every line in page.lines { is_plain(line) }
+  claim reading.stands_alone(sheet.lines)
+
+  if reading.starts_outermost(page.lines) { prove reading.is_outermost(sheet.lines[header_height]) }
+}
+
+proof fn tears_off(above: [Line], lines: [Line], items: [Item], layout: Template) {
+  require reads_truly(above + lines, items, layout), reading.stands_alone(lines)
+  claim reads_truly(above, items, layout) and reads_truly(lines, items, layout)
+
+  whole = above + lines
+  prove every at, line in above { whole[at] == line and whole[..at] == above[..at] }
+  prove every at, line in lines {
+    whole[above.size + at] == line
+      and (line.bottle_id is none
+        or read_from_top(whole[..above.size + at]).open == read_from_top(lines[..at]).open)
+  } by {
+    prove whole[..above.size + at] == above + lines[..at]
+    reading.reads_on(reading.Reading { open: [], seen: [] }, above, lines[..at])
+    reading.starts_afresh(read_from_top(above), lines[..at])
+  }
+}
+
+proof fn each_reads_truly(sheets: [NumberedPage], items: [Item], layout: Template) {
+  require reads_truly(lines_of(sheets), items, layout)
+  require every sheet in sheets { reading.stands_alone(sheet.lines) }
+  claim every sheet in sheets { reads_truly(sheet.lines, items, layout) }
+  decreases sheets.size
+
+  if sheets.last() is some(last) {
+    earlier = sheets[..sheets.size - 1]
+    tears_off(lines_of(earlier), last.lines, items, layout)
+    each_reads_truly(earlier, items, layout)
   }
 }
 
