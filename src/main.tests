@@ -619,6 +619,41 @@ test "a page has to have room for a bottle's repeated headings" {
   })
 }
 
+data Entered { wine: Text, bottle: Text }
+
+// Raveneau's, one with no producer, and Billaud's.
+fn enter_three_chablis(client: TestClient) -> (Entered, Entered, Entered) {
+  (
+    enter_chablis(client, `"Raveneau"`, 85),
+    enter_chablis(client, "null", 15),
+    enter_chablis(client, `"Billaud"`, 18),
+  )
+}
+
+fn enter_chablis(client: TestClient, producer_json: Str, euros: Int) -> Entered {
+  body = `{"name":"Chablis","details":{"region":"Bourgogne","producer":` + producer_json + "}}"
+  wine = create(client, "/wines", body)
+  Entered { wine, bottle: offer_to_shops(client, wine, 2021, euros) }
+}
+
+// The first page's headings of those wines.
+fn chablis_headings(client: TestClient) -> List<Text> {
+  (first_page, _) = client.get("/lists/shops/text").body.cut('\u{c}')
+  first_page.lines().filter(line => line.contains("Chablis")).map(line => "{line.trim()}")
+}
+
+test "wines of one name go by what's described" {
+  with_server(() => {
+    owner = open_cellar()
+    _ = enter_three_chablis(owner)
+    lay_out_for_shops(owner, ["region"], ["producer"])
+    expect chablis_headings(owner) == ["Chablis — Billaud", "Chablis — Raveneau", "Chablis"]
+
+    expect owner.put("/fields/producer", `{"order":["Raveneau"]}`).status() == 200
+    expect chablis_headings(owner) == ["Chablis — Raveneau", "Chablis — Billaud", "Chablis"]
+  })
+}
+
 test "a field can't be changed or removed from under a bottle's own detail" {
   with_server(() => {
     owner = open_cellar()
