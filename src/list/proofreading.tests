@@ -101,7 +101,14 @@ type Width = Int where 40 <= it <= 60
 type Height = Int where 6 <= it <= 20
 
 // A bottle that the template asks for. Its `facts` are words of the table, by their field's name.
-data Expected { id: Text, wine_id: Text, facts: Map<Text, Text>, price: Text? }
+// `wine_facts` are those that its wine was given.
+data Expected {
+  id: Text,
+  wine_id: Text,
+  facts: Map<Text, Text>,
+  wine_facts: Map<Text, Text>,
+  price: Text?,
+}
 
 fn Expected.word(self, topic: Topic) -> Str { @facts.get(topic.name) else "" }
 
@@ -133,7 +140,7 @@ fn stock_cellar(
     wine = Wine { name: Label(Topic.name.word(drawn.name)), details: as_details(common) }
     for kind in drawn.bottles {
       n = items.size + 1
-      (id, wine_id) = ("b{n}", "w{number}")
+      (id, wine_id) = ("b{n}", "w{number.zero_pad(6)}")
       own: List<(Topic, Pick?)> = [(:colour, kind.colour), (:alcohol, kind.alcohol)]
       bottle = Bottle {
         wine_id,
@@ -151,7 +158,14 @@ fn stock_cellar(
       )
       price = "{n % 1000},0{Int(layout.customer) + 1}"
       is_priced = kind.lacks_price_for != layout.customer
-      wanted = Expected { id, wine_id, facts, price: if is_priced { price } else { none } }
+      wanted = Expected {
+        id,
+        wine_id,
+        facts,
+        wine_facts: common,
+        price: if is_priced { price } else { none },
+      }
+
       if bottle.stock >= layout.min_stock
           and filters.all((topic, filter) => filter.allowed(topic).has(wanted.word(topic))) {
         expected.push(wanted)
@@ -269,21 +283,24 @@ fn check_bottles(seen: [SeenBottle], expected: [Expected], layout: Template) {
   }
 }
 
-fn places(bottle: Expected, names: [Name]) -> List<Int> {
+fn places(facts: Map<Text, Text>, names: [Name]) -> List<Int> {
   names.map(name => {
     topic = Topic.from_name(name) else panic("it's in the table")
-    topic.place(bottle.word(topic))
+    topic.place(facts.get(name) else "")
   })
 }
 
 fn check_order(seen: [SeenBottle], expected: [Expected], layout: Template) {
   listed = seen.map(bottle => expected_for(bottle, expected))
-  for at in 1..listed.size {
-    (above, below) = (listed[at - 1], listed[at])
-    var names = layout.group_by + ["name"]
-    if above.wine_id == below.wine_id { names += ["vintage", "size"] }
-    expect places(above, names) <= places(below, names)
-  }
+  positions = listed.map(
+    bottle => (
+      places(bottle.facts, layout.group_by + ["name"]),
+      places(bottle.wine_facts, layout.describe.filter(name => name is not "vintage" | "size")),
+      bottle.wine_id,
+      places(bottle.facts, ["vintage", "size"]),
+    )
+  )
+  expect positions.is_sorted()
 }
 
 const index_order: List<Text> = [
