@@ -26,6 +26,7 @@
 - The owner chooses a new staff member's first password, so could sign in as them until they change it.
 - Groups follow the field's order. Values that it leaves out come next, alphabetically, whatever their case and accents. Bottles with no value come last, under "Non précisé".
 - Within a group, wines go by name, and a wine's bottles by vintage, oldest first, and then by size.
+- Wines of one name go by each field in `describe` in turn, ordered as groups are. That uses the wine's own value and not a bottle's, so vintage and size play no part. Ties stay as they were entered.
 - A bottle with no vintage has the vintage "NM", which comes last. A filter can name it, and it meets no `min` or `max`.
 - A bottle with no value for a field passes a `none_of`, and fails the other filters.
 - A bottle's own detail takes the place of its wine's. So a wine whose bottles fall in several groups is named in each, with those bottles.

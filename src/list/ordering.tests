@@ -1,4 +1,5 @@
 import ./samples { item }
+import ./selection { Item }
 
 fn sorted_ids(items: [Item], more: Str) -> Text {
   layout = samples.layout_with(more)
@@ -38,4 +39,14 @@ test "a wine's bottles stay together, by vintage and then size, beside a wine of
     item("a", "1", `"name":"Brut","vintage":2012,"size":"Magnum"`),
   ]
   expect sorted_ids(items, `"group_by":[]`) == "abcde"
+}
+
+test "a bottle's own detail doesn't move its wine, or split it" {
+  (huet, joly) = (`"producer":"Huet"`, `"producer":"Joly"`)
+  items = [
+    item("c", "1", `"name":"Brut","producer":"Aubry"`, wine_details: joly),
+    item("b", "2", `"name":"Brut","vintage":2018,` + huet, wine_details: huet),
+    item("a", "2", `"name":"Brut","vintage":2012,"producer":"Rolet"`, wine_details: huet),
+  ]
+  expect sorted_ids(items, `"describe":["vintage","producer"]`) == "abc"
 }

@@ -11,12 +11,13 @@ pub fn layout_with(more: Str) -> Template {
 }
 
 // A bottle that's in stock and has a price for restaurants. `values` has the members of a JSON
-// object.
-pub fn item(bottle_id: Str, wine_id: Str, values: Str) -> Item {
+// object, and so has `wine_details`.
+pub fn item(bottle_id: Str, wine_id: Str, values: Str, wine_details: Str = "") -> Item {
   Item {
     bottle_id,
     wine_id,
     values: Frozen.of(json.decode<Details>("\{{values}}")),
+    wine_details: Frozen.of(json.decode<Details>("\{{wine_details}}")),
     stock: 6,
     prices: Prices { restaurant: 10 },
   }

@@ -3,11 +3,13 @@ import /src/cellar { Bottle, Price, Prices, Stock, Wine }
 import /src/field { Details, Number, Value }
 import /src/template { Customer, Filter, Template }
 
-// A bottle with all that's true of it. `values` has the built-in fields too.
+// A bottle with all that's true of it. `values` has the built-in fields too. `wine_details` are
+// its wine's, even where the bottle has its own.
 pub data Item {
   bottle_id: Text,
   wine_id: Text,
   values: Frozen<Details>,
+  wine_details: Frozen<Details>,
   stock: Stock,
   prices: Prices,
 }
@@ -24,6 +26,7 @@ pub spec fn is_item_for(item: Item, bottle: Bottle, wine: Wine) -> Bool {
   }
 
   item.wine_id == bottle.wine_id
+    and item.wine_details == wine.details
     and item.stock == bottle.stock
     and item.prices == bottle.prices
     and item.values.get("name") == Value.text(wine.name)
@@ -49,6 +52,7 @@ pub fn Item.new(bottle_id: Str, bottle: Bottle, wine: Wine) -> Item {
     bottle_id,
     wine_id: bottle.wine_id,
     values: Frozen.of(values),
+    wine_details: Frozen.of(wine.details),
     stock: bottle.stock,
     prices: bottle.prices,
   }
