@@ -654,6 +654,80 @@ test "wines of one name go by what's described" {
   })
 }
 
+fn expect_warnings(client: TestClient, look_alike: List<List<Text>>, wines: Int, unpriced: Int) {
+  expect client.get("/lists/shops").json_at("look_alike") == json.encode(look_alike)
+  text = client.get("/lists/shops/text")
+  expect text.header("look-alike-wines") == "{wines}"
+  expect text.header("unpriced-bottles") == "{unpriced}"
+}
+
+test "staff are warned of wines that print alike, and customers are told nothing more" {
+  with_server(() => {
+    owner = open_cellar()
+    lay_out_for_shops(owner, ["region"])
+    expect_warnings(owner, [], wines: 0, unpriced: 0)
+
+    (r, n, b) = enter_three_chablis(owner)
+    expect_warnings(owner, [[r.wine, n.wine, b.wine]], wines: 3, unpriced: 0)
+    expect owner.get("/lists/shops/text").body == """
+      Tarif                               p. 1
+      ----------------------------------------
+      Bourgogne
+        Chablis
+          2021, 75 cl ................ 85,00 €
+        Chablis
+          2021, 75 cl ................ 15,00 €
+        Chablis
+          2021, 75 cl ................ 18,00 €
+      \u{c}Tarif                               p. 2
+      ----------------------------------------
+      Index
+        Chablis : 1
+
+      """
+
+    lay_out_for_shops(owner, ["producer"])
+    expect_warnings(owner, [], wines: 0, unpriced: 0)
+    lay_out_for_shops(owner, ["region"], ["producer"])
+    expect_warnings(owner, [], wines: 0, unpriced: 0)
+
+    lay_out_for_shops(owner, ["region"])
+    expect owner.patch("/bottles/{n.bottle}", `{"prices":{"shop":null}}`).status() == 200
+    expect_warnings(owner, [[r.wine, b.wine]], wines: 2, unpriced: 1)
+    expect owner.post("/bottles/{r.bottle}/stock", `{"change":-6}`).status() == 200
+    expect_warnings(owner, [], wines: 0, unpriced: 1)
+  })
+}
+
+test "wines that look alike in two groups are reported for each, and counted once" {
+  with_server(() => {
+    owner = open_cellar()
+    (r, n, b) = enter_three_chablis(owner)
+    for wine in [r.wine, b.wine] { _ = offer_to_shops(owner, wine, 2020, 30) }
+    lay_out_for_shops(owner, ["vintage", "region"])
+    expect_warnings(owner, [[r.wine, b.wine], [r.wine, n.wine, b.wine]], wines: 3, unpriced: 0)
+  })
+}
+
+test "headings look alike by their whole text, however it was put together and typed" {
+  prefix = each("Château d'", "Château\u{a0}d’", " Cha\u{302}teau  d'")
+  with_server(() => {
+    owner = open_cellar()
+    expect owner.put("/fields/producer", json.object().put("prefix", prefix).finish()).status()
+      == 200
+
+    // The second is listed between the other two.
+    ids = [
+      `{"name":"Y","details":{"producer":"Yquem"}}`,
+      `{"name":"Y"}`,
+      `{"name":"Y — Château d'Yquem"}`,
+    ].map(body => create(owner, "/wines", body))
+    for id in ids { _ = offer_to_shops(owner, id, 2021, 150) }
+    lay_out_for_shops(owner, [], ["producer"])
+    expect_warnings(owner, [[ids[0], ids[2]]], wines: 2, unpriced: 0)
+  })
+}
+
 test "a field can't be changed or removed from under a bottle's own detail" {
   with_server(() => {
     owner = open_cellar()
