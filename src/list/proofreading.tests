@@ -303,6 +303,28 @@ fn check_order(seen: [SeenBottle], expected: [Expected], layout: Template) {
   expect positions.is_sorted()
 }
 
+// Whether two bottles are under the same groups' headings, and their wines' say the same.
+fn read_alike(one: SeenBottle, other: SeenBottle) -> Bool {
+  wine = one.headings.size - 1
+  one.headings[..wine] == other.headings[..wine]
+    and one.headings[wine].words == other.headings[wine].words
+}
+
+fn check_look_alike(list: PriceList, seen: [SeenBottle], expected: [Expected]) {
+  var wanted = List<List<Text>>()
+  for at, bottle in seen {
+    if seen[..at].any(earlier => read_alike(earlier, bottle)) { continue }
+    var wines = List<Text>()
+    for other in seen {
+      if read_alike(other, bottle) { wines.push_unique(expected_for(other, expected).wine_id) }
+    }
+
+    if wines.size > 1 { wanted.push(wines) }
+  }
+
+  expect json.parse(json.encode(list)).at("look_alike").decode<List<List<Text>>>() == wanted
+}
+
 const index_order: List<Text> = [
   "12,125°", "12°", "9,5°", "d'Yquem", "Échezeaux", "Égly", "Fixin", "Huet",
 ]
@@ -384,6 +406,7 @@ test "a printed list is true to the cellar" (
   check_bottles(seen, expected, layout)
   check_order(seen, expected, layout)
   check_index(list, seen, expected, layout)
+  check_look_alike(list, seen, expected)
   expect list.unpriced == asked_for.filter(wanted => wanted.price is none).map(wanted => wanted.id)
 
   // The plain text has the same lines, on the same pages.
