@@ -4,8 +4,6 @@
 - **Which bottles qualify?** Here, those that pass the template's filters, have at least its `min_stock` (1 unless it says otherwise) and have a price for its kind of customer. A bottle that lacks only that price is left off and reported. It never gets another customer's price.
 - **Is a customer a kind of buyer, or one buyer?** Here it's a kind: restaurant, shop or private. Each price is printed as staff typed it, and no VAT is worked out.
 - **How far are vintages folded?** A wine is named once in its group, with a line beneath it for each vintage and size. Vintages at the same price still get a line each.
-- **How are two wines of one name told apart?** Only by the fields that the template groups by or describes. Without the producer, two "Brut" get the same heading over different prices, in the order that they were entered. The list could add a detail that differs.
-- **Should the plain text report unpriced bottles?** Here only the JSON does, since the text goes to customers. So someone who only prints the text isn't told that a bottle was left off.
 
 ## Rules that must always hold
 1. Every qualifying bottle is on the list exactly once, and no other bottle is.
@@ -17,6 +15,8 @@
 7. A change of stock that was acknowledged counts once, and stock is never negative.
 8. A replaced owner can do nothing, and no start leaves the cellar without an owner.
 9. Every price has its wine's heading and all of its groups' headings above it on the same page.
+10. Wines whose headings look alike in a group are always reported, and no others are.
+11. A list never prints a field that its template didn't ask for, apart from the name, vintage and size.
 
 ## Other rules that a user would notice
 - One server holds one cellar. Lists aren't public, since they show trade prices.
@@ -36,6 +36,8 @@
 - Other long text is wrapped and never cut off. Width is counted in a terminal's columns.
 - The index starts on a new page after the list. It's alphabetical even for numbers and fields with an order, so 12° is before 9,5°. Values that print alike, such as two wines' name, share an entry.
 - A list with no bottles has no pages.
+- Headings look alike if their whole text is the same once it's tidied as a value is, prefixes and suffixes included, and before it's wrapped. Wines that look alike in several groups are in `look_alike` once for each.
+- A refusal has no `unpriced-bottles` or `look-alike-wines` header, since there's no list to count.
 - A value or a title is tidied as it comes in: its spaces, the encoding of its accents, its apostrophes (’ becomes ') and its hyphens. Invisible characters are dropped, even those that join emoji. But case and accents count: "loire" isn't "Loire". A `choice` field refuses such slips.
 - A price is from 0.01 to 1,000,000 euros, in whole cents. A number has at most three decimals, and a vintage four digits.
 - Two wines can't have the same name and details, and a wine has each vintage in each size once.

@@ -96,9 +96,13 @@ A `PATCH` keeps what it leaves out, and a null removes a price, a detail or a vi
 
 **A list's JSON** has its `customer`, its `pages`, an `index` of each `term` with its `pages`, and `unpriced`: the ids of bottles that were left off only because they have no price for that customer. A page has a `number` and `lines`. A line has `text` and a `kind` (`title`, `blank`, `heading`, `wine`, `bottle` or `index`), and one with a price has a `bottle_id`.
 
+**`look_alike`**, also in the JSON, warns of wines that a customer couldn't tell apart. It's a list of lists of wine ids, both in the list's order. Each has two or more wines whose headings have the same text, details included, in one innermost group, or in the whole list if it has no groups. To tell them apart, describe or group by a field in which they differ.
+
+**A list's text** goes to customers, so it has no warnings. Its reply has two headers instead: `unpriced-bottles` counts `unpriced`, and `look-alike-wines` counts the different ids in `look_alike`.
+
 **A page has to have room for any bottle:** the two title lines, all of its headings as they'd print at the top of a page, with "(suite)" on those that began earlier, and its own lines. That holds whether or not a page would start there. Otherwise the reply is 422 `page_too_short`, with the `bottle_id` that needs most (the first in the list, on a tie) and its `lines_needed`. Above 500, the message says to widen the page or print fewer details.
 
-A cellar may have 30 fields of its own, 100 templates, 20,000 wines and 20,000 kinds of bottle. With every value at its 200 bytes and the narrowest page, the longest list is about 650 MB of JSON, and takes up to ten seconds and 2.4 GB of memory. A server with too little memory for a list answers 507.
+A cellar may have 30 fields of its own, 100 templates, 20,000 wines and 20,000 kinds of bottle. With every value at its 200 bytes and the narrowest page, the longest list is about 650 MB of JSON, and takes up to ten seconds and 2.7 GB of memory. A server with too little memory for a list answers 507.
 
 ## What's proved, and what isn't
 

@@ -4,6 +4,7 @@ import /src/field { Schema }
 import /src/template { Customer, PageSize, Template }
 import ./columns { columns }
 import ./index { IndexEntry }
+import ./look_alike
 import ./ordering
 import ./outline { Entry }
 import ./paging { Block, Line, Page }
@@ -16,12 +17,14 @@ part proofs/price_list
 
 pub data NumberedPage { number: Int, lines: List<Line> }
 
-// `unpriced` has the ids of the bottles that were left off only for want of a price.
+// `unpriced` has the ids of the bottles that were left off only for want of a price, and
+// `look_alike` those of each set of wines whose headings have the same text in one group.
 pub data PriceList {
   customer: Customer,
   pages: List<NumberedPage>,
   index: List<IndexEntry>,
   unpriced: List<Text>,
+  look_alike: List<List<Text>>,
 }
 
 pub PriceList is Json
@@ -164,6 +167,7 @@ pub fn make(items: [Item], layout: Template, schema: Schema) -> PriceList {
     pages: finished,
     index: index_entries,
     unpriced: selection.unpriced(items, layout),
+    look_alike: look_alike.wines(entries, schema),
   }
 }
 

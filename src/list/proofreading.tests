@@ -322,7 +322,7 @@ fn check_look_alike(list: PriceList, seen: [SeenBottle], expected: [Expected]) {
     if wines.size > 1 { wanted.push(wines) }
   }
 
-  expect json.parse(json.encode(list)).at("look_alike").decode<List<List<Text>>>() == wanted
+  expect list.look_alike == wanted
 }
 
 const index_order: List<Text> = [

@@ -130,9 +130,16 @@ fn heading_lines(
   claim is_heading(result, heading, depth)
   claim if depth <= 4 { all_fit(result, layout.page.width) }
 
-  (kind, name, value) = match heading.subject {
-    :group(grouped, shared) => (Kind.heading, grouped, shared)
-    :wine(_, wine_name) => (Kind.wine, "name", wine_name)
+  kind: Kind = if heading.subject is :wine(_, _) { :wine } else { :heading }
+  states: ProofOnly<Placed?> = proof_only(Placed { heading, depth })
+  typeset.wrap(heading_text(heading, schema) + remark, depth * indent_per_level, layout.page.width)
+    .map(row => Line { kind, text: row, states })
+}
+
+pub fn heading_text(heading: Heading, schema: Schema) -> Text {
+  (name, value) = match heading.subject {
+    :group(grouped, shared) => (grouped, shared)
+    :wine(_, wine_name) => ("name", wine_name)
   }
 
   var text: Text = if value is some(known) {
@@ -142,9 +149,7 @@ fn heading_lines(
   }
 
   if not heading.details.is_empty() { text += " — {details_text(heading.details, schema)}" }
-  states: ProofOnly<Placed?> = proof_only(Placed { heading, depth })
-  typeset.wrap(text + remark, depth * indent_per_level, layout.page.width)
-    .map(row => Line { kind, text: row, states })
+  text
 }
 
 fn bottle_lines(entry: Entry, layout: Template, schema: Schema) -> List<Line> {

@@ -25,12 +25,17 @@ fn as_json(_: Worker, request: Request, name: Name) -> Response {
 }
 
 fn as_text(_: Worker, request: Request, name: Name) -> Response {
-  database.read(
-    request,
-    state => http.text(200, make(state, name).plain_text()),
-  ) catch PageTooShort(short) {
+  database.read(request, state => text_reply(make(state, name))) catch PageTooShort(short) {
     refusal(short)
   }
+}
+
+// The text goes to customers, so its warnings are in the headers.
+fn text_reply(list: PriceList) -> Response {
+  alike = Set.of(list.look_alike.flat_map(ids => ids))
+  http.text(200, list.plain_text())
+    .header("unpriced-bottles", "{list.unpriced.size}")
+    .header("look-alike-wines", "{alike.size}")
 }
 
 fn make(state: State, name: Str) -> PriceList {
