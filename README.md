@@ -118,6 +118,7 @@ A cellar may have 30 fields of its own, 100 templates, 20,000 wines and 20,000 k
 **Proved of single steps:**
 - The bottles that a list is made from are all the stored ones, each with its own details and then its wine's.
 - Each described detail is in one of a bottle's headings, or is kept for its own line.
+- Given each listed wine's groups and the text of its heading, any two wines that share both are reported together, and no others are. Working out those groups and texts, and the order of `look_alike`, are only tested.
 - A range in the index, such as 5-7, covers just the pages that are cited.
 
 **Proved of the server:**
@@ -134,6 +135,6 @@ A cellar may have 30 fields of its own, 100 templates, 20,000 wines and 20,000 k
 
 **Checked at run time:** the quotas, on every change.
 
-**Only tested:** the order of a list and of its index; that a group and a wine's vintages stay together; that details rise as high as they can; a refusal's message; that the routes save what was sent, pick the named template, and send the list or its refusal as JSON and as text; that a field in use can't be removed; signing in, and who may manage staff; that a start finds the named account, removes the chosen ones before it answers, and never brings them back; simultaneous sales, retries and surviving a crash.
+**Only tested:** the order of a list and of its index; that a group and a wine's vintages stay together; that details rise as high as they can; that no other field is printed; a refusal's message; the text's two headers; that the routes save what was sent, pick the named template, and send the list or its refusal as JSON and as text; that a field in use can't be removed; signing in, and who may manage staff; that a start finds the named account, removes the chosen ones before it answers, and never brings them back; simultaneous sales, retries and surviving a crash.
 
 One test reads generated lists back from their printed text and holds them against the cellar, with filters, numbers and the owner's orderings. Another holds each customer's list against a plain record of what staff did, on a simulated server. The largest cellar is run through the real one.
