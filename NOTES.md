@@ -1,9 +1,7 @@
 # Notes
 
 ## Open questions about the spec
-- **Which bottles qualify?** Here, those that pass the template's filters, have at least its `min_stock` (1 unless it says otherwise) and have a price for its kind of customer. A bottle that lacks only that price is left off and reported. It never gets another customer's price.
-- **Is a customer a kind of buyer, or one buyer?** Here it's a kind: restaurant, shop or private. Each price is printed as staff typed it, and no VAT is worked out.
-- **How far are vintages folded?** A wine is named once in its group, with a line beneath it for each vintage and size. Vintages at the same price still get a line each.
+None.
 
 ## Rules that must always hold
 1. Every qualifying bottle is on the list exactly once, and no other bottle is.
@@ -24,6 +22,9 @@
 - A new cellar that's started with no `OWNER_NAME` has no accounts, so nobody can use it until a start names its owner.
 - If the other owners can't be removed, as on a full disk, the server doesn't start.
 - The owner chooses a new staff member's first password, so could sign in as them until they change it.
+- A bottle qualifies if it passes the template's filters, has at least its `min_stock` and has a price for its kind of customer. One that lacks only that price is left off and reported.
+- A customer is a kind of buyer: restaurant, shop or private. Each price is printed as staff typed it, and no VAT is worked out.
+- A wine is named once in its group, with a line beneath it for each vintage and size. Vintages at the same price still get a line each.
 - Groups follow the field's order. Values that it leaves out come next, alphabetically, whatever their case and accents. Bottles with no value come last, under "Non précisé".
 - Within a group, wines go by name, and a wine's bottles by vintage, oldest first, and then by size.
 - Wines of one name go by each field in `describe` in turn, ordered as groups are. That uses the wine's own value and not a bottle's, so vintage and size play no part. Ties stay as they were entered.
