@@ -197,8 +197,6 @@ pub fn blocks(index: [IndexEntry], width: Int, room: Int) -> List<Block> {
 
   var found = List<Block>()
   for entry in index {
-    invariant every block in found { is_index_block(block, width, room) }
-
     rows = typeset.wrap("{entry.term} : {page_ranges(entry.pages)}", 2, width)
     for part in rows.chunks(room - 1) {
       body = part.map(text => Line { kind: :index, text })

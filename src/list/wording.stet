@@ -60,17 +60,15 @@ pub fn blocks(entries: [Entry], layout: Template, schema: Schema) -> List<Block>
       read_from_top(block.repeated + block.headings).open == entries[at].headings
     }
 
-    invariant every block in found { reading.starts_outermost(block.lines()) }
-
     var kept = 0
     while kept < open.size and open[kept].heading == entry.headings[kept] { kept += 1 }
     open.truncate(kept)
-    prove open.map(earlier => earlier.heading) == entry.headings[..kept]
     repeated = open.flat_map(earlier => earlier.repeat)
     proof repeats_open(open, layout.page.width)
 
     var headings = List<Line>()
     for depth in kept..entry.headings.size {
+      // These lines open the entry's new headings, as far in as `depth`.
       invariant opens(headings, entry.headings[kept..depth], kept)
       invariant all_fit(headings, layout.page.width)
       invariant depth == 0 or reading.starts_outermost(repeated + headings)

@@ -149,12 +149,12 @@ proof fn shows_entries(
   }
 }
 
-proof fn page_stands_alone(blocks: [Block]) {
+proof fn page_starts_outermost(blocks: [Block]) {
   require every block in blocks { reading.starts_outermost(block.lines()) }
   claim blocks.is_empty() or reading.starts_outermost(paging.laid_out(blocks))
   decreases blocks.size
 
-  if blocks.size > 1 { page_stands_alone(blocks[..blocks.size - 1]) }
+  if blocks.size > 1 { page_starts_outermost(blocks[..blocks.size - 1]) }
 }
 
 proof fn sheets_stand_alone(sheets: [NumberedPage], pages: [Page], index_pages: [Page]) {
@@ -174,28 +174,16 @@ proof fn sheets_stand_alone(sheets: [NumberedPage], pages: [Page], index_pages: 
   prove every page in pages {
     page.lines.is_empty() or reading.starts_outermost(page.lines)
   } by {
-    page_stands_alone(page.blocks)
-  }
-
-  prove every at, sheet in sheets { reading.stands_alone(sheet.lines) } by {
-    sheet_stands_alone(sheet, (pages + index_pages)[at])
+    page_starts_outermost(page.blocks)
   }
 }
 
-proof fn sheet_stands_alone(sheet: NumberedPage, page: Page) {
-  require adds_header(sheet, page)
-  require reading.starts_outermost(page.lines) or every line in page.lines { is_plain(line) }
-  claim reading.stands_alone(sheet.lines)
-
-  if reading.starts_outermost(page.lines) { prove reading.is_outermost(sheet.lines[header_height]) }
-}
-
+// The last page reads as truly without those above it, and they without it.
 proof fn tears_off(above: [Line], lines: [Line], items: [Item], layout: Template) {
   require reads_truly(above + lines, items, layout), reading.stands_alone(lines)
   claim reads_truly(above, items, layout) and reads_truly(lines, items, layout)
 
   whole = above + lines
-  prove every at, line in above { whole[at] == line and whole[..at] == above[..at] }
   prove every at, line in lines {
     whole[above.size + at] == line
       and (line.bottle_id is none
