@@ -15,6 +15,10 @@ None.
 9. Every price has its wine's heading and all of its groups' headings above it on the same page.
 10. Wines whose headings look alike in a group are always reported, and no others are.
 11. A list never prints a field that its template didn't ask for, apart from the name, vintage and size.
+12. A sheet is saved whole or not at all, even through a crash, and no list shows part of one.
+13. A fetched sheet that's sent back unedited changes nothing, whatever its values.
+14. A sheet never overwrites a price, a detail or a stock that has come to differ since it was fetched.
+15. A sheet never removes a wine or a bottle.
 
 ## Other rules that a user would notice
 - One server holds one cellar. Lists aren't public, since they show trade prices.
@@ -43,3 +47,10 @@ None.
 - A price is from 0.01 to 1,000,000 euros, in whole cents. A number has at most three decimals, and a vintage four digits.
 - Two wines can't have the same name and details, and a wine has each vintage in each size once.
 - A field can't be removed while a wine, a bottle or a template uses it, or changed so that their values no longer fit. A wine can't be removed while it has bottles.
+- A sheet marks text with a ' if it starts with =, +, -, @ or ', or reads as a number, a date or a truth value in French or English. So is a number of over 11 characters, which Excel would round. A plain 1855 isn't.
+- Reading removes a leading ' from such text, and from any that has a digit. Elsewhere it's part of the text, as in 't Hoogh.
+- A sheet's numbers have no exponent and no separator between thousands. A cell of spaces isn't empty, and is refused.
+- A cell that's as fetched isn't checked again, so a value that an earlier release saved stays as it is. Two wines that such a release left with the same name and details aren't duplicates unless the sheet changes one, and a new bottle joins the first.
+- A row with more or fewer cells than the header is `unreadable`, and so is an empty file. If the header is faulty, no other row is looked at.
+- A sheet's `duplicate` wines and bottles are reported once its other rows are sound, and before a quota. If a row clashes with something that isn't in the sheet, that row is at fault.
+- A sheet's 16 MB are 16,777,216 bytes. A preview doesn't use up its `idempotency-key`.
