@@ -59,6 +59,15 @@ pub fn Field.accepts(self, value: Value) -> Bool {
 // The values of the owner's fields, by the field's name.
 pub type Details = Map<Text, Value>
 
+// Equal details are the same list, whatever order they were entered in.
+pub type SortedDetails = List<(Text, Value)>
+
+pub fn sorted(details: Details) -> SortedDetails {
+  var pairs = details.map((name, value) => (name, value))
+  pairs.sort_by(pair => pair.0[..])
+  pairs
+}
+
 // Details in a request, where a null takes one away.
 pub type SentDetails = Map<Text, Value?>
 

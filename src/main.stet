@@ -17,6 +17,7 @@ import ./routes/wines
 import ./routes/bottles
 import ./routes/templates
 import ./routes/lists
+import ./routes/sheet
 import ./state { database }
 
 fn add_routes(edit router: http.Router<Text>) {
@@ -33,6 +34,7 @@ fn add_routes(edit router: http.Router<Text>) {
   bottles.add_routes(edit router)
   templates.add_routes(edit router)
   lists.add_routes(edit router)
+  sheet.add_routes(edit router)
   router.health("/healthz", () => true)
 }
 

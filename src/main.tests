@@ -1,4 +1,5 @@
 // These tests run the real server on a simulated network, disk and clock.
+import csv
 import json
 import tasks
 import server/access_test
@@ -829,6 +830,75 @@ test "whatever staff do, each customer's list agrees with a plain record of it" 
       expect model.all(bottle => ann.get("/bottles/{bottle.id}").int_at("stock") == bottle.stock)
       for customer in Customer.all { expect_list(ann, customer, model) }
     }
+  })
+}
+
+// The cellar that the tests of sheets start from. It has one wine, with the bottles `a` and `b`.
+data Huet { owner: TestClient, ann: TestClient, wine: Text, a: Text, b: Text }
+
+fn open_huet() -> Huet {
+  owner = log_in("owner")
+  expect owner.put("/fields/producer", `{"prefix":"Domaine "}`).status() == 200
+  expect owner.put("/fields/alcohol", `{"kind":"number"}`).status() == 200
+  ann = hire(owner, "ann")
+  wine = create(ann, "/wines", `{"name":"Vouvray","details":{"producer":"Huet","alcohol":12.5}}`)
+  bottles = "/wines/{wine}/bottles"
+  a = create(ann, bottles, `{"vintage":2019,"size":"75 cl","stock":24,"prices":{"shop":26.5}}`)
+  b = create(
+    ann,
+    bottles,
+    `{"vintage":2020,"size":"75 cl","prices":{"shop":1250},"details":{"alcohol":13}}`,
+  )
+  Huet { owner, ann, wine, a, b }
+}
+
+// A sheet's cells. Its rows are numbered as a spreadsheet does, so the header is row 1.
+data Grid { rows: List<List<Text>> }
+
+fn fetch_grid(client: TestClient) -> Grid {
+  reply = client.get("/sheet")
+  expect reply.status() == 200
+  Grid { rows: csv.rows(reply.body, ';') }
+}
+
+fn Grid.position(self, heading: Str) -> Int {
+  @rows[0].find_where(each => each == heading) else panic("the sheet has that column")
+}
+
+fn Grid.get(self, row: Int, heading: Str) -> Text { @rows[row - 1][@position(heading)] }
+
+fn Grid.column(self, heading: Str) -> List<Text> {
+  @rows[1..].map(cells => cells[@position(heading)])
+}
+
+test "staff fetch the cellar as a sheet, and a stranger can't" {
+  with_server(() => {
+    Huet { owner, ann, a, b, .. } = open_huet()
+    stamps = fetch_grid(ann).column("stamp")
+    reply = ann.get("/sheet")
+    expect reply.body
+      == "\u{feff}id;stamp;name;vintage;size;stock;price.restaurant;price.shop;price.private;"
+        + "wine.alcohol;wine.producer;bottle.alcohol;bottle.producer\r\n"
+        + "{a};{stamps[0]};Vouvray;2019;75 cl;24;;26,50;;12,5;Huet;;\r\n"
+        + "{b};{stamps[1]};Vouvray;2020;75 cl;0;;1250,00;;12,5;Huet;13;\r\n"
+    expect reply.header("content-type") == "text/csv; charset=utf-8"
+    expect reply.header("content-disposition").starts_with("attachment")
+
+    expect owner.put("/fields/size", `{"suffix":" btl"}`).status() == 200
+    expect owner.get("/sheet").body == reply.body
+    expect anonymous().get("/sheet").status() == 401
+  })
+}
+
+test "a sheet has the wines as they were entered, each with its bottles as they were" {
+  with_server(() => {
+    Huet { ann, wine, a, b, .. } = open_huet()
+    _ = create(ann, "/wines", `{"name":"With no bottles"}`)
+    later = create(ann, "/wines", `{"name":"=Anjou; \"sec\""}`)
+    c = create(ann, "/wines/{later}/bottles", `{"size":"1,5"}`)
+    d = create(ann, "/wines/{wine}/bottles", `{"vintage":1990,"size":"Demie"}`)
+    expect fetch_grid(ann).column("id") == [a, b, d, c]
+    expect ann.get("/sheet").body.ends_with(`;"'=Anjou; ""sec""";;'1,5;0;;;;;;;` + "\r\n")
   })
 }
 
