@@ -1,0 +1,19 @@
+// Why a sheet is refused.
+import json { Json }
+
+pub const max_problems = 100
+
+pub type Fault =
+  | unreadable
+  | bad_column
+  | bad_value
+  | not_found
+  | stale
+  | disagrees
+  | duplicate
+
+// The header is row 1.
+pub data Problem { row: Int, error: Fault, column: Text? = none, message: Text }
+pub Problem is Json
+
+pub data BadSheet { problems: List<Problem> }
