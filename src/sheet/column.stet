@@ -1,6 +1,6 @@
 // A sheet's columns, and the values that a row has in them.
-import /src/cellar { Bottle, Prices, Stock, Wine, Year }
-import /src/field { Details, Schema, Value }
+import /src/cellar { Bottle, Price, Prices, Stock, Wine, Year }
+import /src/field { Details, Field, Schema, Value }
 import /src/label { Label }
 import /src/template { Customer }
 import ./cell
@@ -90,5 +90,74 @@ fn detail_cell(value: Value) -> Text {
   match value {
     :number(number) => cell.marked_number(cell.number_text(number))
     :text(text) => cell.marked(text.words)
+  }
+}
+
+// Says what the cell should have been.
+pub data BadCell { expected: Text }
+
+const a_label = "one line of 1 to 200 bytes"
+
+// Takes a cell's value, and an empty cell removes it. Text that the row already has isn't read
+// again, since an earlier release may have saved what would now be tidied or refused.
+pub fn Row.set(edit self, column: Column, written: Str, schema: Schema) {
+  text = cell.unmarked(written)
+  if text == cell.unmarked(@cell(column)) { return }
+
+  match column {
+    :id => @id = text
+    :stamp => @stamp = text
+    :name => @name = unless_empty(text, Label.read(text), a_label)
+    :vintage => @vintage = unless_empty(text, read_year(text), "a year of four digits")
+    :size => @size = read_label(text, schema.field("size"))
+    :stock => @stock = unless_empty(text, read_stock(text), "a whole number from 0 to 1,000,000")
+    :price(:restaurant) => @prices.restaurant = read_price(text)
+    :price(:shop) => @prices.shop = read_price(text)
+    :price(:private) => @prices.private = read_price(text)
+    :wine_detail(name) => set_detail(edit @wine_details, name, text, schema.field(name))
+    :bottle_detail(name) => set_detail(edit @bottle_details, name, text, schema.field(name))
+  }
+}
+
+// Only an empty cell may have no value.
+fn unless_empty<T>(text: Str, take value: T?, expected: Str) -> T? {
+  if value is none and not text.is_empty() { fail BadCell { expected } }
+  value
+}
+
+fn read_year(text: Str) -> Year? { Year.of(try cell.read_integer(text)) }
+
+fn read_stock(text: Str) -> Stock? { Stock.of(try cell.read_integer(text)) }
+
+fn read_price(text: Str) -> Price? {
+  unless_empty(
+    text,
+    cell.read_price(text),
+    "a price from 0,01 to 1000000, with at most two decimals",
+  )
+}
+
+fn read_label(text: Str, definition: Field) -> Label? {
+  found = try unless_empty(text, Label.read(text), a_label)
+  if not definition.accepts(:text(found)) {
+    fail BadCell { expected: "one of the field's choices" }
+  }
+
+  found
+}
+
+fn read_value(text: Str, definition: Field) -> Value? {
+  match definition.kind {
+    :text | :choice => Value.text(try read_label(text, definition))
+    :number => Value.number(
+      try unless_empty(text, cell.read_number(text), "a number with at most three decimals")
+    )
+  }
+}
+
+fn set_detail(edit details: Details, name: Str, text: Str, definition: Field) {
+  match read_value(text, definition) {
+    some(value) => details[name] = value
+    none => details.retain((other, _) => other != name)
   }
 }
