@@ -5,6 +5,7 @@ import tasks
 import server/access_test
 import server/request_search
 import server/scenarios { TestClient, anonymous, as_user, kill, power_loss, start }
+import ./sheet/problem { Problem }
 import ./template { Customer }
 
 with scenarios
@@ -899,6 +900,158 @@ test "a sheet has the wines as they were entered, each with its bottles as they 
     d = create(ann, "/wines/{wine}/bottles", `{"vintage":1990,"size":"Demie"}`)
     expect fetch_grid(ann).column("id") == [a, b, d, c]
     expect ann.get("/sheet").body.ends_with(`;"'=Anjou; ""sec""";;'1,5;0;;;;;;;` + "\r\n")
+  })
+}
+
+fn Grid.set(edit self, row: Int, heading: Str, text: Str) {
+  at = @position(heading)
+  @rows[row - 1][at] = text
+}
+
+fn Grid.only(self, headings: [Text]) -> Grid {
+  Grid { rows: @rows.map(cells => headings.map(heading => cells[@position(heading)])) }
+}
+
+fn Grid.text(self) -> Text {
+  var writer = csv.Writer.for_programs(';')
+  for cells in @rows { writer.write_row(cells) }
+  writer.take_text()
+}
+
+fn send_sheet(client: TestClient, text: Str, query: Str = "") -> scenarios.Reply {
+  client.with_header("content-type", "text/csv").call_with_bytes("POST", "/sheet{query}", text)
+}
+
+// The counts that aren't 0, or else the row, error and column of each problem.
+fn summary(reply: scenarios.Reply) -> List<Text> {
+  if reply.status() == 200 {
+    names: List<Text> = ["wines_added", "wines_changed", "bottles_added", "bottles_changed"]
+    return names.filter(name => reply.int_at(name) != 0).map(name => "{name} {reply.int_at(name)}")
+  }
+
+  expect reply.status() == 422 and reply.text_at("error") == "bad_sheet"
+  json.decode<List<Problem>>(reply.json_at("problems")).map(found => {
+    expect not found.message.is_empty()
+    "{found.row} {found.error} {found.column else ""}".trim()
+  })
+}
+
+fn send_grid(client: TestClient, grid: Grid) -> List<Text> {
+  summary(send_sheet(client, grid.text()))
+}
+
+fn stock_of(client: TestClient, id: Str) -> Int { client.get("/bottles/{id}").int_at("stock") }
+
+fn shop_price(client: TestClient, id: Str) -> Text {
+  client.get("/bottles/{id}").json_at("prices.shop")
+}
+
+fn sell(client: TestClient, id: Str, count: Int) {
+  expect client.post("/bottles/{id}/stock", json.object().put("change", -count).finish()).status()
+    == 200
+}
+
+test "a sheet that's sent back unedited changes nothing, and a stranger can't send one" {
+  with_server(() => {
+    ann = open_huet().ann
+    fetched = ann.get("/sheet").body
+    expect summary(send_sheet(ann, fetched)).is_empty()
+    expect ann.get("/sheet").body == fetched
+    expect send_sheet(anonymous(), fetched).status() == 401
+  })
+}
+
+test "a sheet's new price is previewed, and saved once, after a sale and a restart" {
+  with_server(() => {
+    Huet { ann, a, .. } = open_huet()
+    var grid = fetch_grid(ann)
+    sell(ann, a, 6)
+    kill()
+    start([])
+
+    grid.set(2, "price.shop", "28")
+    expect summary(send_sheet(ann, grid.text(), "?preview=true")) == ["bottles_changed 1"]
+    expect shop_price(ann, a) == "26.50"
+    expect send_grid(ann, grid) == ["bottles_changed 1"]
+    expect shop_price(ann, a) == "28.00" and stock_of(ann, a) == 18
+    expect send_grid(ann, grid) == ["2 stale"]
+  })
+}
+
+test "a sheet sets a stock only if it's still as fetched" {
+  with_server(() => {
+    Huet { ann, a, b, .. } = open_huet()
+    var grid = fetch_grid(ann)
+    grid.set(2, "stock", "30")
+    grid.set(3, "stock", "12")
+    sell(ann, a, 1)
+    expect send_grid(ann, grid) == ["2 stale stock"] and stock_of(ann, b) == 0
+
+    grid.set(2, "stock", "24")
+    expect send_grid(ann, grid) == ["bottles_changed 1"]
+    expect stock_of(ann, a) == 23 and stock_of(ann, b) == 12
+    expect send_grid(ann, grid) == ["3 stale stock"]
+  })
+}
+
+test "a sheet's columns come in any order, and those that are left out keep their values" {
+  with_server(() => {
+    Huet { ann, a, b, .. } = open_huet()
+    var grid = fetch_grid(ann).only(["price.shop", "vintage", "stamp", "id"])
+    grid.set(2, "vintage", "2020")
+    grid.set(3, "vintage", "2019")
+    grid.set(3, "price.shop", "")
+    expect send_grid(ann, grid) == ["bottles_changed 2"]
+
+    (first, second) = (ann.get("/bottles/{a}"), ann.get("/bottles/{b}"))
+    expect first.int_at("vintage") == 2020
+      and shop_price(ann, a) == "26.50"
+      and stock_of(ann, a) == 24
+    expect second.int_at("vintage") == 2019 and second.json_at("prices") == `{}`
+    expect second.json_at("details") == `{"alcohol":13.000}`
+  })
+}
+
+test "a sheet's row has to name one bottle, with its own stamp, and keep it whole" {
+  with_server(() => {
+    ann = open_huet().ann
+    fetched = fetch_grid(ann)
+    for (heading, text, expected) in [
+      ("id", "nothing", "3 not_found id"),
+      ("id", fetched.get(2, "id")[..], "3 duplicate id"),
+      ("stamp", "", "3 stale"),
+      ("stamp", fetched.get(2, "stamp")[..], "3 stale"),
+      ("stamp", fetched.get(3, "stamp").replace("s0x", "s1x")[..], "3 stale"),
+      ("name", "", "3 bad_value name"),
+      ("size", "", "3 bad_value size"),
+      ("stock", "", "3 bad_value stock"),
+      ("name", "Montlouis", "3 disagrees name"),
+      ("wine.alcohol", "", "3 disagrees wine.alcohol"),
+      ("vintage", "2019", "3 duplicate"),
+    ] {
+      var grid = copy fetched
+      grid.set(3, heading, text)
+      expect send_grid(ann, grid) == [expected]
+    }
+
+    expect send_grid(ann, fetched.only(["id", "stock"])) == ["2 stale", "3 stale"]
+    expect fetch_grid(ann) == fetched
+  })
+}
+
+test "a sheet's wines may swap names, but not end up the same" {
+  with_server(() => {
+    ann = open_huet().ann
+    other = create(ann, "/wines", `{"name":"Anjou","details":{"alcohol":12.5,"producer":"Huet"}}`)
+    _ = create(ann, "/wines/{other}/bottles", `{"size":"75 cl"}`)
+    var grid = fetch_grid(ann)
+    for row in [2, 3] { grid.set(row, "name", "Anjou") }
+    expect send_grid(ann, grid) == ["4 duplicate"]
+    expect send_grid(ann, Grid { rows: copy grid.rows[..3] }) == ["2 duplicate", "3 duplicate"]
+
+    grid.set(4, "name", "Vouvray")
+    expect send_grid(ann, grid) == ["wines_changed 2"]
+    expect fetch_grid(ann).column("name") == ["Anjou", "Anjou", "Vouvray"]
   })
 }
 

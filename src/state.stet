@@ -13,14 +13,20 @@ pub WineIndexes is store.Indexes<Text, Wine> {
   fn add_keys(edit self, _id: Text, wine: Wine) { @name.add(wine.name.words) }
 }
 
-pub data BottleIndexes { wine: store.Index<Text>, bottling: store.Index<(Text, Int, Text)> }
+// A wine's id, a vintage and a size, which no two bottles share.
+pub type Bottling = (Text, Int, Text)
+
+// No year is 0, so that stands for no vintage.
+pub fn bottling(bottle: Bottle) -> Bottling {
+  (bottle.wine_id, bottle.vintage else 0, bottle.size.words)
+}
+
+pub data BottleIndexes { wine: store.Index<Text>, bottling: store.Index<Bottling> }
 
 pub BottleIndexes is store.Indexes<Text, Bottle> {
   fn add_keys(edit self, _id: Text, bottle: Bottle) {
     @wine.add(bottle.wine_id)
-
-    // No year is 0, so that stands for no vintage.
-    @bottling.add_unique((bottle.wine_id, bottle.vintage else 0, bottle.size.words))
+    @bottling.add_unique(bottling(bottle))
   }
 }
 

@@ -1,11 +1,17 @@
 // Splits a file that was sent into its header and its rows.
 import csv
 import /src/field { Schema }
+import ./cell
 import ./column { Column }
 import ./problem { BadSheet, Problem, max_problems }
 
 // A row that isn't empty, with a cell for each of the header's columns.
 pub data Line { number: Int, columns: [Column], cells: [Text] }
+
+// A cell's text, which is empty if the sheet leaves its column out.
+pub fn Line.text(self, wanted: Column) -> Text {
+  if @columns.find(wanted) is some(at) { cell.unmarked(@cells[at]) } else { "" }
+}
 
 // Passes `accept` each line in turn. Fails with the first faulty rows, including those that
 // `accept` fails on.

@@ -3,14 +3,7 @@ import json { Json }
 
 pub const max_problems = 100
 
-pub type Fault =
-  | unreadable
-  | bad_column
-  | bad_value
-  | not_found
-  | stale
-  | disagrees
-  | duplicate
+pub type Fault = unreadable | bad_column | bad_value | not_found | stale | disagrees | duplicate
 
 // The header is row 1.
 pub data Problem { row: Int, error: Fault, column: Text? = none, message: Text }

@@ -39,3 +39,11 @@ pub fn of(id: Str, wine: Wine, bottle: Bottle, stock: Stock) -> Text {
 
   "s{stock}x{codec.hex(sha256.sha256(json.encode(held))[..12])}"
 }
+
+// Returns the stock that the row was fetched with. That's none if the stamp isn't this bottle's, or
+// if any other value has come to differ.
+pub fn fetched_stock(stamp: Str, id: Str, wine: Wine, bottle: Bottle) -> Stock? {
+  digits = try stamp.cut('x').0.strip_prefix("s")
+  stock = try Stock.of(try digits.to_int())
+  if stamp == of(id, wine, bottle, stock) { stock } else { none }
+}

@@ -1,0 +1,105 @@
+// Reads what each row of a sent sheet asks for, and holds it against the cellar as it is now.
+import /src/cellar { Bottle, Stock, Wine }
+import /src/field { Schema }
+import /src/state { State }
+import ./column { BadCell, Column, Row }
+import ./file { Line }
+import ./problem { Fault, Problem }
+import ./stamp
+
+// A bottle and its wine, as a row would leave them.
+pub data Entry { row: Int, id: Text, wine: Wine, bottle: Bottle }
+
+// Fails with the rows that are faulty by themselves, repeat an id or disagree about a wine.
+pub fn read_all(sheet: [u8], state: State) -> List<Entry> {
+  schema = state.schema()
+  var entries = List<Entry>(), ids = Set<Text>(), first_of_wine = Map<Text, Int>()
+  file.each_line(sheet, schema, line => {
+    id = line.text(:id)
+    bottle =
+      state.bottles.get(id) else fail fault(line, :not_found, Column.id, "No bottle has this id.")
+    if ids.has(id) {
+      fail fault(line, :duplicate, Column.id, "An earlier row has this id.")
+    }
+
+    ids.add(id)
+
+    wine = state.wines.get(bottle.wine_id) else panic("every bottle has its wine")
+    entry = edited(line, id, wine, bottle, schema)
+    if entries.get(first_of_wine.get_or_insert(bottle.wine_id, entries.size)) is some(first)
+        and first.wine != entry.wine {
+      message = "Row {first.row} is of the same wine, and has another value."
+      fail fault(line, :disagrees, difference(first.wine, entry.wine), message)
+    }
+
+    entries.push(entry)
+  })
+
+  entries
+}
+
+fn edited(line: Line, id: Str, wine: Wine, bottle: Bottle, schema: Schema) -> Entry {
+  sent_stamp = line.text(:stamp)
+  fetched = stamp.fetched_stock(sent_stamp, id, wine, bottle) else {
+    message = "The stamp isn't that of the bottle and its wine as they are now. Fetch a new sheet."
+    fail fault(line, :stale, none, message)
+  }
+
+  var row = Row(id, sent_stamp, wine, bottle)
+  row.stock = fetched
+  fill(edit row, line, schema)
+  stock = stock_to_save(fetched, required(line, :stock, row.stock), bottle.stock) else {
+    message = "The stock was {fetched} when the sheet was fetched, and is now {bottle.stock}."
+    fail fault(line, :stale, Column.stock, message)
+  }
+
+  finished(line, row, bottle.wine_id, stock)
+}
+
+// Returns none if saving what was sent would undo a sale or a delivery.
+fn stock_to_save(fetched: Stock, sent: Stock, now: Stock) -> Stock? {
+  if sent == fetched { now } else if now == fetched { sent } else { none }
+}
+
+fn fill(edit row: Row, line: Line, schema: Schema) {
+  for at, each in line.columns {
+    row.set(each, line.cells[at], schema) catch BadCell(bad) {
+      fail fault(line, :bad_value, each, "This has to be {bad.expected}.")
+    }
+  }
+}
+
+fn finished(line: Line, take row: Row, wine_id: Str, stock: Stock) -> Entry {
+  Row { id, stamp: _, name, vintage, size, stock: _, prices, wine_details, bottle_details } =
+    take row
+  Entry {
+    row: line.number,
+    id,
+    wine: Wine { name: required(line, :name, name), details: wine_details },
+    bottle: Bottle {
+      wine_id,
+      vintage,
+      size: required(line, :size, size),
+      details: bottle_details,
+      stock,
+      prices,
+    },
+  }
+}
+
+fn required<T>(line: Line, place: Column, take value: T?) -> T {
+  value else fail fault(line, :bad_value, place, "This can't be empty.")
+}
+
+// A column in which two unequal wines differ.
+fn difference(a: Wine, b: Wine) -> Column {
+  for name in (a.details.keys() + b.details.keys()).sorted() {
+    if a.details.get(name) != b.details.get(name) { return :wine_detail(name) }
+  }
+
+  :name
+}
+
+fn fault(line: Line, error: Fault, place: Column?, message: Str) -> Problem {
+  Problem { row: line.number, error, column: place.map(each => each.heading()), message }
+}

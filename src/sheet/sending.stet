@@ -1,0 +1,120 @@
+// Works out all that a sent sheet changes, and then saves it.
+import json { Json }
+import /src/cellar { Bottle, Wine }
+import /src/field { SortedDetails }
+import /src/state { Bottling, State, bottling }
+import ./entry { Entry }
+import ./problem { BadSheet, Problem, max_problems }
+
+pub data Counts {
+  wines_added: Int = 0,
+  wines_changed: Int = 0,
+  bottles_added: Int = 0,
+  bottles_changed: Int = 0,
+}
+
+pub Counts is Json
+
+// Fails with BadSheet before it has changed anything. The quotas are left to `State.rules`.
+pub fn apply(edit state: State, sheet: [u8]) -> Counts {
+  entries = entry.read_all(sheet, state)
+  changed = changed_wines(entries, state)
+  holders = wines_by_identity(changed, state)
+  problems = duplicates(entries, repeated_wines(entries, holders, changed), state)
+  if not problems.is_empty() { fail BadSheet { problems } }
+
+  save(edit state, entries)
+}
+
+fn changed_wines(entries: [Entry], state: State) -> Map<Text, Wine> {
+  var changed = Map<Text, Wine>()
+  for each in entries {
+    if state.wines.get(each.bottle.wine_id) != each.wine {
+      changed[each.bottle.wine_id] = each.wine
+    }
+  }
+
+  changed
+}
+
+// What tells one wine from another.
+type Identity = (Text, SortedDetails)
+
+fn identity(wine: Wine) -> Identity { (wine.name.words, field.sorted(wine.details)) }
+
+// The ids of the cellar's wines once those changes are made, in the order that they were entered.
+fn wines_by_identity(changed: Map<Text, Wine>, state: State) -> Map<Identity, List<Text>> {
+  var holders = Map<Identity, List<Text>>()
+  for stored in state.wines.all() {
+    key = if changed.get(stored.key()) is some(wine) {
+      identity(wine)
+    } else {
+      identity(stored.value())
+    }
+
+    holders.get_or_insert(key, []).push(stored.key())
+  }
+
+  holders
+}
+
+// The wines that would be the same as one that's earlier in the sheet, or isn't in it. An earlier
+// release may have left two the same, and that's no fault of a sheet that changes neither.
+fn repeated_wines(
+  entries: [Entry],
+  holders: Map<Identity, List<Text>>,
+  changed: Map<Text, Wine>,
+) -> Set<Text> {
+  var first_rows = Map<Text, Int>(), repeated = Set<Text>()
+  for each in reverse entries { first_rows[each.bottle.wine_id] = each.row }
+
+  for _, ids in holders {
+    first = ids.min_by(id => first_rows.get(id) else 0) else panic("an identity has a wine")
+    repeated.extend(ids.filter(id => id != first and (changed.has(id) or changed.has(first))))
+  }
+
+  repeated
+}
+
+fn duplicates(entries: [Entry], repeated_wines: Set<Text>, state: State) -> List<Problem> {
+  in_sheet = Set.of(entries.map(each => each.id))
+  var taken = Set<Bottling>(), problems = List<Problem>()
+  for each in entries {
+    key = bottling(each.bottle)
+    is_taken = taken.has(key)
+      or (state.bottles.find(it => it.bottling, key) is some((id, _)) and not in_sheet.has(id))
+    taken.add(key)
+
+    if repeated_wines.has(each.bottle.wine_id) {
+      problems.push(duplicate(each, "Another wine has that name and those details."))
+    } else if is_taken {
+      problems.push(duplicate(each, "The wine already has that vintage in that size."))
+    }
+
+    if problems.size == max_problems { break }
+  }
+
+  problems
+}
+
+fn duplicate(at: Entry, message: Str) -> Problem {
+  Problem { row: at.row, error: :duplicate, message }
+}
+
+// Writes just the wines and bottles that differ.
+fn save(edit state: State, entries: [Entry]) -> Counts {
+  var counts = Counts {}
+  for each in entries {
+    if state.wines.get(each.bottle.wine_id) != each.wine {
+      counts.wines_changed += 1
+      state.wines.put(each.bottle.wine_id, each.wine)
+    }
+
+    if state.bottles.get(each.id) != each.bottle {
+      counts.bottles_changed += 1
+      state.bottles.put(each.id, each.bottle)
+    }
+  }
+
+  counts
+}
