@@ -1055,6 +1055,83 @@ test "a sheet's wines may swap names, but not end up the same" {
   })
 }
 
+fn Grid.add(edit self, line: Str) { @rows.append(csv.rows(line, ';')) }
+
+test "a sheet's rows have to agree on a wine, and a new bottle joins it as it's changed" {
+  is_added_first = each(false, true)
+  with_server(() => {
+    Huet { ann, wine, .. } = open_huet()
+    var grid = fetch_grid(ann)
+    grid.set(2, "wine.producer", "Foreau")
+    expect send_grid(ann, grid) == ["3 disagrees wine.producer"]
+
+    grid.set(3, "wine.producer", "Foreau")
+    grid.add(";;Vouvray;2021;Magnum;;;60;;12.5;Foreau;;")
+    if is_added_first { grid.rows.swap(1, 3) }
+    expect send_grid(ann, grid) == ["wines_changed 1", "bottles_added 1"]
+    expect ann.get("/wines").int_at("wines.size") == 1
+    bottles = ann.get("/wines/{wine}/bottles")
+    expect bottles.int_at("bottles.size") == 3 and bottles.int_at("bottles.2.stock") == 0
+  })
+}
+
+const new_wines = """
+  name;vintage;size;stock;price.shop;wine.producer
+  Clos d’Or;2020;75 cl;6;18.5;"Roy; père et fils"
+  Clos d'Or;;Magnum;;40;"Roy; père et fils"
+  '=Brut;;75 cl;3;;
+  """
+
+test "a sheet adds wines and bottles in row order, and only once" {
+  with_server(() => {
+    ann = open_huet().ann
+    expect summary(send_sheet(ann, new_wines)) == ["wines_added 2", "bottles_added 3"]
+    expect ann.get("/wines").text_at("wines.2.name") == "=Brut"
+
+    grid = fetch_grid(ann)
+    expect grid.column("name")[2..] == ["Clos d'Or", "Clos d'Or", "'=Brut"]
+    expect grid.column("stock")[2..] == ["6", "0", "3"]
+    expect send_grid(ann, grid).is_empty()
+    expect summary(send_sheet(ann, new_wines)) == ["2 duplicate", "3 duplicate", "4 duplicate"]
+  })
+}
+
+test "a sheet with faulty rows is told each, and adds nothing" {
+  with_server(() => {
+    ann = open_huet().ann
+    text = "name;size;price.shop\nChinon;75 cl;19\n;;\nChinon;Magnum;1.250\n;75 cl;12\n"
+    expect summary(send_sheet(ann, text)) == ["4 bad_value price.shop", "5 bad_value name"]
+    expect summary(send_sheet(ann, text.replace("shop", "shops"))) == ["1 bad_column price.shops"]
+    expect summary(send_sheet(ann, "name\nChinon")) == ["2 bad_value size"]
+    expect not ann.get("/wines").contains("Chinon")
+  })
+}
+
+test "a sheet's row that's copied without its id is the later one's fault, whatever its stamp" {
+  with_server(() => {
+    ann = open_huet().ann
+    var grid = fetch_grid(ann)
+    grid.rows.insert(1, copy grid.rows[2])
+    grid.set(2, "id", "")
+    expect send_grid(ann, grid) == ["4 duplicate"]
+
+    grid.set(4, "vintage", "2021")
+    expect send_grid(ann, grid) == ["bottles_added 1", "bottles_changed 1"]
+  })
+}
+
+test "a sheet that repeats an idempotency key gets its first reply, and a preview leaves the key" {
+  with_server(() => {
+    ann = open_huet().ann
+    keyed = ann.with_header("idempotency-key", "spring")
+    preview = send_sheet(keyed, new_wines, "?preview=true")
+    expect fetch_grid(ann).rows.size == 3
+    for _ in 0..2 { expect send_sheet(keyed, new_wines).body == preview.body }
+    expect fetch_grid(ann).rows.size == 6
+    expect send_sheet(keyed, "name;size").text_at("error") == "key_reused"
+  })
+}
+
 // The next two tests find each route by themselves, including any that's added later.
 fn set_up_team(name: Str) -> access_test.Customer {
   owner = open_cellar()
@@ -1066,7 +1143,8 @@ fn set_up_team(name: Str) -> access_test.Customer {
   expect owner.put("/templates/chr", template_with(`"group_by":["region"],"describe":["producer"]`))
       .status()
     == 200
-  for path in ["/templates/chr", "/lists/chr", "/lists/chr/text"] {
+  expect send_sheet(clerk, "name;size;stock\nSheet of {name};75 cl;3\n").status() == 200
+  for path in ["/sheet", "/templates/chr", "/lists/chr", "/lists/chr/text"] {
     expect clerk.get(path).status() == 200
   }
 

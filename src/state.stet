@@ -7,6 +7,8 @@ import ./cellar { Bottle, Wine }
 import ./field { Field, Schema }
 import ./template { Template }
 
+pub const max_bottles = 20_000
+
 pub data WineIndexes { name: store.Index<Text> }
 
 pub WineIndexes is store.Indexes<Text, Wine> {
@@ -88,7 +90,7 @@ pub State is saved_state.Stored {
     )
     tx.guard_rule(
       "bottle quota",
-      bottles.size() <= 20_000,
+      bottles.size() <= max_bottles,
       message: "A cellar has at most 20,000 kinds of bottle.",
     )
   }

@@ -32,7 +32,10 @@ data Refusal is Json { error: Text, message: Text, problems: List<Problem> }
 fn send(caller: Worker, request: Request, wanted: Wanted, body: http.Body) -> Response {
   database.write(request, caller, (state, tx) => {
     if wanted.preview { tx.dry_run() }
-    http.json_of(200, sending.apply(edit state, body.bytes)) catch BadSheet(bad) {
+    http.json_of(
+      200,
+      sending.apply(edit state, body.bytes, () => tx.new_id()),
+    ) catch BadSheet(bad) {
       message = "The sheet has faulty rows, so none of it was saved."
       http.json(422, json.encode(Refusal { error: "bad_sheet", message, problems: bad.problems }))
     }

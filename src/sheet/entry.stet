@@ -1,21 +1,34 @@
 // Reads what each row of a sent sheet asks for, and holds it against the cellar as it is now.
 import /src/cellar { Bottle, Stock, Wine }
 import /src/field { Schema }
-import /src/state { State }
+import /src/state { State, max_bottles }
 import ./column { BadCell, Column, Row }
 import ./file { Line }
-import ./problem { Fault, Problem }
+import ./problem { Fault, Problem, max_problems }
 import ./stamp
 
 // A bottle and its wine, as a row would leave them.
 pub data Entry { row: Int, id: Text, wine: Wine, bottle: Bottle }
 
+// Both are in row order. An addition has yet to be given its `id` and its bottle's `wine_id`.
+pub data Entries { edits: List<Entry> = [], additions: List<Entry> = [] }
+
+// A file can hold millions of rows. This many additions either have all the duplicates that a reply
+// can list, or break the quota. The sheet is refused either way, so later ones are only checked.
+const enough_additions = max_bottles + max_problems
+
 // Fails with the rows that are faulty by themselves, repeat an id or disagree about a wine.
-pub fn read_all(sheet: [u8], state: State) -> List<Entry> {
+pub fn read_all(sheet: [u8], state: State) -> Entries {
   schema = state.schema()
-  var entries = List<Entry>(), ids = Set<Text>(), first_of_wine = Map<Text, Int>()
+  var entries = Entries {}, ids = Set<Text>(), first_of_wine = Map<Text, Int>()
   file.each_line(sheet, schema, line => {
     id = line.text(:id)
+    if id.is_empty() {
+      addition = added(line, schema)
+      if entries.additions.size < enough_additions { entries.additions.push(addition) }
+      return
+    }
+
     bottle =
       state.bottles.get(id) else fail fault(line, :not_found, Column.id, "No bottle has this id.")
     if ids.has(id) {
@@ -26,16 +39,23 @@ pub fn read_all(sheet: [u8], state: State) -> List<Entry> {
 
     wine = state.wines.get(bottle.wine_id) else panic("every bottle has its wine")
     entry = edited(line, id, wine, bottle, schema)
-    if entries.get(first_of_wine.get_or_insert(bottle.wine_id, entries.size)) is some(first)
-        and first.wine != entry.wine {
+    first_at = first_of_wine.get_or_insert(bottle.wine_id, entries.edits.size)
+    if entries.edits.get(first_at) is some(first) and first.wine != entry.wine {
       message = "Row {first.row} is of the same wine, and has another value."
       fail fault(line, :disagrees, difference(first.wine, entry.wine), message)
     }
 
-    entries.push(entry)
+    entries.edits.push(entry)
   })
 
   entries
+}
+
+fn added(line: Line, schema: Schema) -> Entry {
+  var row = Row {}
+  fill(edit row, line, schema)
+  stock = row.stock else 0
+  finished(line, row, "", stock)
 }
 
 fn edited(line: Line, id: Str, wine: Wine, bottle: Bottle, schema: Schema) -> Entry {

@@ -3,7 +3,7 @@ import json { Json }
 import /src/cellar { Bottle, Wine }
 import /src/field { SortedDetails }
 import /src/state { Bottling, State, bottling }
-import ./entry { Entry }
+import ./entry { Entries, Entry }
 import ./problem { BadSheet, Problem, max_problems }
 
 pub data Counts {
@@ -16,19 +16,24 @@ pub data Counts {
 pub Counts is Json
 
 // Fails with BadSheet before it has changed anything. The quotas are left to `State.rules`.
-pub fn apply(edit state: State, sheet: [u8]) -> Counts {
-  entries = entry.read_all(sheet, state)
-  changed = changed_wines(entries, state)
-  holders = wines_by_identity(changed, state)
-  problems = duplicates(entries, repeated_wines(entries, holders, changed), state)
-  if not problems.is_empty() { fail BadSheet { problems } }
+pub fn apply(edit state: State, sheet: [u8], new_id: fn() -> Text) -> Counts {
+  Entries { edits, additions } = entry.read_all(sheet, state)
+  changed = changed_wines(edits, state)
+  var holders = wines_by_identity(changed, state)
+  repeated = repeated_wines(edits, holders, changed)
 
+  var entries = edits
+  for each in take additions { entries.push(placed(each, edit holders, new_id)) }
+  entries.sort_by_int(each => each.row)
+
+  problems = duplicates(entries, repeated, state)
+  if not problems.is_empty() { fail BadSheet { problems } }
   save(edit state, entries)
 }
 
-fn changed_wines(entries: [Entry], state: State) -> Map<Text, Wine> {
+fn changed_wines(edits: [Entry], state: State) -> Map<Text, Wine> {
   var changed = Map<Text, Wine>()
-  for each in entries {
+  for each in edits {
     if state.wines.get(each.bottle.wine_id) != each.wine {
       changed[each.bottle.wine_id] = each.wine
     }
@@ -61,12 +66,12 @@ fn wines_by_identity(changed: Map<Text, Wine>, state: State) -> Map<Identity, Li
 // The wines that would be the same as one that's earlier in the sheet, or isn't in it. An earlier
 // release may have left two the same, and that's no fault of a sheet that changes neither.
 fn repeated_wines(
-  entries: [Entry],
+  edits: [Entry],
   holders: Map<Identity, List<Text>>,
   changed: Map<Text, Wine>,
 ) -> Set<Text> {
   var first_rows = Map<Text, Int>(), repeated = Set<Text>()
-  for each in reverse entries { first_rows[each.bottle.wine_id] = each.row }
+  for each in reverse edits { first_rows[each.bottle.wine_id] = each.row }
 
   for _, ids in holders {
     first = ids.min_by(id => first_rows.get(id) else 0) else panic("an identity has a wine")
@@ -74,6 +79,16 @@ fn repeated_wines(
   }
 
   repeated
+}
+
+// Gives a new bottle its id, and the wine that has its name and details, or else a new one.
+fn placed(
+  take addition: Entry,
+  edit holders: Map<Identity, List<Text>>,
+  new_id: fn() -> Text,
+) -> Entry {
+  wine_id = holders.get_or_insert_by(identity(addition.wine), () => [new_id()])[0]
+  Entry { ..addition, id: new_id(), bottle: Bottle { ..addition.bottle, wine_id } }
 }
 
 fn duplicates(entries: [Entry], repeated_wines: Set<Text>, state: State) -> List<Problem> {
@@ -85,7 +100,7 @@ fn duplicates(entries: [Entry], repeated_wines: Set<Text>, state: State) -> List
       or (state.bottles.find(it => it.bottling, key) is some((id, _)) and not in_sheet.has(id))
     taken.add(key)
 
-    if repeated_wines.has(each.bottle.wine_id) {
+    if repeated_wines.has(each.bottle.wine_id) and state.bottles.has(each.id) {
       problems.push(duplicate(each, "Another wine has that name and those details."))
     } else if is_taken {
       problems.push(duplicate(each, "The wine already has that vintage in that size."))
@@ -106,12 +121,22 @@ fn save(edit state: State, entries: [Entry]) -> Counts {
   var counts = Counts {}
   for each in entries {
     if state.wines.get(each.bottle.wine_id) != each.wine {
-      counts.wines_changed += 1
+      if state.wines.has(each.bottle.wine_id) {
+        counts.wines_changed += 1
+      } else {
+        counts.wines_added += 1
+      }
+
       state.wines.put(each.bottle.wine_id, each.wine)
     }
 
     if state.bottles.get(each.id) != each.bottle {
-      counts.bottles_changed += 1
+      if state.bottles.has(each.id) {
+        counts.bottles_changed += 1
+      } else {
+        counts.bottles_added += 1
+      }
+
       state.bottles.put(each.id, each.bottle)
     }
   }
