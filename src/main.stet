@@ -56,7 +56,9 @@ fn main() {
 
   // Check the settings first, since opening the data may upgrade it, and that can't be undone.
   http_config.validate(host)
-  with saved_state.Store = database.open() {
+
+  // One sheet can rewrite every wine and bottle, which is about 260 MB with the longest values.
+  with saved_state.Store = database.open(saved_state.Options { max_change_bytes: 512 << 20 }) {
     ownership.settle()
     cores.each(config.core_count(port), _ => {
       http.serve(

@@ -1,38 +1,19 @@
-// Fills the built server to its quotas, with the longest values, kills it, and then has it print
-// the longest lists. It's given the program's path in PROGRAM and its address in URL.
+// Fills the built server to its quotas, with the longest values, changes every row by one sheet,
+// kills it, and then has it print the longest lists.
+import csv
 import exec
 import json { Json }
-import settings
 import tasks
 import web
+import ./helpers/built { call, start }
 
 const bottle_count = 20_000
 const field_count = 30
 
-data Session is Json { token: Text }
 data Saved is Json { id: Text }
 data Line { kind: Text, text: Text, bottle_id: Text? }
 data Page { lines: List<Line> }
 data PriceList is Json { pages: List<Page> }
-
-// Starts the server, and waits until it says that it's ready.
-fn start() -> exec.Child {
-  program = settings.program("PROGRAM") else panic("PROGRAM isn't set")
-  owner: List<exec.EnvVar> = [
-    exec.EnvVar { name: "OWNER_NAME", value: "owner" },
-    exec.EnvVar { name: "OWNER_PASSWORD", value: "owner password" },
-  ]
-  options = exec.Start { output: :pipe, settings: owner, overrides: exec.any_environment() }
-  :started(server) = exec.start(program, options) else panic("the server didn't start")
-  if Exec.stream(server, :output)?.next() is none { panic("the server didn't start") }
-  server
-}
-
-fn call(api: web.Client, method: Str, path: Url, body: Str = "") -> web.Response {
-  var request = web.Request { method, max_body: 1 << 30, timeout: 2m }
-  if body != "" { request.body = :bytes("application/json", body) }
-  api.request(path, request)
-}
 
 fn longest_label(number: Int) -> Text { "Grand Cru ".repeat(19) + number.zero_pad(10) }
 
@@ -80,21 +61,40 @@ fn check_list(api: web.Client, ids: [Text], width: Int) {
   if text.count(byte => byte == 12) + 1 != list.pages.size { panic("the text has other pages") }
 }
 
+// Gives every wine another name, and every bottle a private price.
+fn change_every_row(api: web.Client) {
+  fetched = call(api, "GET", "/sheet").body.utf8() else panic("a sheet is UTF-8")
+  var rows = csv.reader(fetched, ';'), sheet = "id;stamp;name;price.private\n"
+  _ = rows.next()
+  while rows.next() {
+    sheet.add("{rows.row[0]};{rows.row[1]};{rows.row[2].replace("Grand", "Petit")};9,90\n")
+  }
+
+  counts = built.send_sheet(api, sheet)
+  if counts != built.Counts { wines_changed: bottle_count, bottles_changed: bottle_count } {
+    panic("the sheet didn't change every row")
+  }
+}
+
 fn main() {
-  url = settings.url("URL") else panic("URL isn't set")
-  var api = web.Client { site: web.site(url) }, server = start()
-  token = api.post_json<Session>("/login", `{"name":"owner","password":"owner password"}`).token
-  api.auth = web.bearer_from_secret(copy token, url)
+  var server = start()
+  api = built.owner()
 
   longest_order = json.object().put("order", List.filled_by(1_000, i => longest_label(i))).finish()
   for name in field_names(0, field_count) { _ = call(api, "PUT", "/fields/{name}", longest_order) }
   ids = tasks.map_index(bottle_count, max_tasks: 32, number => add_bottle(api, number))
+  change_every_row(api)
 
   _ = exec.stop(server, :kill, 0s)
   server = start()
   _ = call(api, "PUT", "/fields/f0", longest_order)
   _ = call(api, "GET", "/fields")
   _ = call(api, "GET", "/wines?limit=200")
+  if call(api, "GET", "/sheet").body.split('\n').filter(row => row.contains(";9,90;")).size
+      != bottle_count {
+    panic("the sheet's prices were lost")
+  }
+
   for width in [40, 200] { check_list(api, ids, width) }
 
   if exec.stop(server, :term, 30s) is not :exited(0) { panic("the server didn't stop cleanly") }
