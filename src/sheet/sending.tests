@@ -1,0 +1,246 @@
+// These tests fetch and send sheets on a plain State, with no server.
+import arrays
+import /src/cellar { Price, Prices, Stock, Year }
+import /src/field { Details, Field, Number, Value }
+import /src/label { Label }
+import ./fetching
+
+fn empty_cellar() -> State {
+  var state = State {}
+  state.fields.put("producer", Frozen.of(Field {}))
+  state.fields.put("alcohol", Frozen.of(Field { kind: :number }))
+  state
+}
+
+// Returns none if the sheet is refused.
+fn send(edit state: State, sheet: Str) -> Counts? {
+  var last_id = 100
+  apply(edit state, sheet, () => {
+    last_id += 1
+    "new{last_id}"
+  }) catch _ {
+    none
+  }
+}
+
+// Any text at all, as if an earlier release had saved it.
+type Saved = Text where it.size > 0
+
+fn saved(text: Str) -> Label { Label.read_saved(text) else panic("any text is read") }
+
+data Drawn {
+  name: Saved,
+  size: Saved,
+  producer: Saved?,
+  alcohol: Number?,
+  vintage: Year?,
+  prices: Prices,
+}
+
+test "a fetched sheet that's sent back changes nothing, whatever its values" (
+  drawn: List<Drawn>,
+  stock: Stock,
+) {
+  var state = empty_cellar()
+  for at, Drawn { name, size, producer, alcohol, vintage, prices } in drawn {
+    var details: Details = Map()
+    if producer is some(text) { details["producer"] = :text(saved(text)) }
+    if alcohol is some(number) { details["alcohol"] = :number(number) }
+    bottle = Bottle { wine_id: "w{at}", vintage, size: saved(size), details, stock, prices }
+    state.wines.put("w{at}", Wine { name: saved(name), details })
+    state.bottles.put("{at}e5", bottle)
+  }
+
+  before = copy state
+  expect send(edit state, fetching.write(before)) == Counts {}
+  expect state.wines.all().to_list() == before.wines.all().to_list()
+  expect state.bottles.all().to_list() == before.bottles.all().to_list()
+}
+
+test "two wines that an earlier release left the same are no fault, and the first is joined" {
+  var state = empty_cellar()
+  expect send(edit state, "name;size\nAnjou;Demie\nBrouilly;Demie") is not none
+  [first, second] = state.wines.all().keys() else panic("two wines were added")
+  state.wines.put(second, Wine { name: Label("Anjou"), details: Map() })
+  sheet = fetching.write(state) + ";;Anjou;;Magnum;;;;;;;;"
+  expect apply(edit state, sheet, () => "added") == Counts { bottles_added: 1 }
+  expect state.bottles.get("added")?.wine_id == first
+}
+
+// The rest is a plain model of the ticket. Values are few, so that they often clash, and 0 stands
+// for no vintage, producer or price.
+type Few = Int where 0 <= it <= 2
+type Slot = Int where 0 <= it <= 3
+type Part = name | producer | vintage | price | stock
+
+// One bottle. `wine` tells its wine from the others.
+data Plain { wine: Int, values: [Int; 5] }
+
+fn Plain.get(self, part: Part) -> Int { @values[Int(part)] }
+
+fn Plain.wine_values(self) -> (Int, Int) { (@get(:name), @get(:producer)) }
+
+fn opening() -> List<Plain> {
+  [
+    Plain { wine: 0, values: [0, 0, 0, 1, 1] },
+    Plain { wine: 0, values: [0, 0, 1, 1, 1] },
+    Plain { wine: 1, values: [1, 0, 0, 0, 1] },
+    Plain { wine: 2, values: [1, 1, 0, 2, 0] },
+  ]
+}
+
+// A wine's value is set for all of its bottles.
+fn set(edit model: List<Plain>, slot: Int, part: Part, value: Int) {
+  wine = model[slot].wine
+  for at in 0..model.size {
+    if at == slot or (part is :name | :producer and model[at].wine == wine) {
+      model[at].values[Int(part)] = value
+    }
+  }
+}
+
+fn has_duplicates(model: [Plain]) -> Bool {
+  for at, a in model {
+    for b in model[..at] {
+      if a.wine != b.wine and a.wine_values() == b.wine_values() { return true }
+      if a.wine == b.wine and a.get(:vintage) == b.get(:vintage) { return true }
+    }
+  }
+
+  false
+}
+
+fn stored(model: [Plain]) -> State {
+  var state = empty_cellar()
+  for at, plain in model {
+    [name, producer, vintage, price, stock] = plain.values
+    var details: Details = Map()
+    if producer != 0 { details["producer"] = Value.text(Label("P{producer}")) }
+    state.wines.put("a{plain.wine}", Wine { name: Label("N{name}"), details })
+    bottle = Bottle {
+      wine_id: "a{plain.wine}",
+      vintage: Year.of(vintage * 1000),
+      size: Label("Demie"),
+      details: Map(),
+      stock,
+      prices: Prices { shop: Price.of(cellar.Euros.units(price * 100)) },
+    }
+
+    state.bottles.put("b{at}", bottle)
+  }
+
+  state
+}
+
+// A row of the sheet, which adds a bottle if it has no slot.
+data Sent { slot: Int?, values: [Int; 5] }
+
+fn sheet_of(rows: [Sent], fetched: State) -> Text {
+  stamps = fetching.write(fetched).lines()[1..].map(line => line.split(';').list()[..2].join(";"))
+  var sheet = "id;stamp;size;name;wine.producer;vintage;price.shop;stock\n"
+  for row in rows {
+    [name, producer, vintage, price, stock] = row.values
+    cells: List<Text> = [
+      if row.slot is some(slot) { stamps[slot] } else { ";" },
+      "Demie;N{name}",
+      if producer == 0 { "" } else { "P{producer}" },
+      if vintage == 0 { "" } else { "{vintage}000" },
+      if price == 0 { "" } else { "{price}" },
+      "{stock}\n",
+    ]
+    sheet.add(cells.join(";"))
+  }
+
+  sheet
+}
+
+// The cellar as the sheet leaves it, or none if it's refused.
+fn expected(rows: [Sent], fetched: [Plain], now: [Plain]) -> List<Plain>? {
+  var after = copy now
+  for at, row in rows {
+    slot = row.slot else continue
+    if fetched[slot].values[..4] != now[slot].values[..4] { return none }
+    for earlier in rows[..at] {
+      other = earlier.slot else continue
+      if other == slot { return none }
+      if now[other].wine == now[slot].wine and earlier.values[..2] != row.values[..2] {
+        return none
+      }
+    }
+
+    for part in [Part.name, :producer, :vintage, :price] {
+      set(edit after, slot, part, row.values[Int(part)])
+    }
+
+    if row.values[4] != fetched[slot].get(:stock) {
+      if now[slot].get(:stock) != fetched[slot].get(:stock) { return none }
+      set(edit after, slot, :stock, row.values[4])
+    }
+  }
+
+  for row in rows.filter(each => each.slot is none) {
+    same = after.first_where(plain => plain.values[..2] == row.values[..2])
+    after.push(Plain { wine: same?.wine else after.size, values: row.values })
+  }
+
+  if has_duplicates(after) { none } else { after }
+}
+
+// Each wine with its bottles, in the order that they were entered and without their ids.
+fn contents(state: State) -> List<(Wine, List<Bottle>)> {
+  state.wines.all().map(row => {
+    bottles = state.bottles.all_with_key(it => it.wine, row.key()).values()
+    (row.value(), bottles.map(bottle => Bottle { ..bottle, wine_id: "" }))
+  })
+}
+
+// What's done in the spreadsheet, or `meanwhile` to the cellar itself.
+type Step =
+  | meanwhile(Slot, Part, Few)
+  | edit_cell(Slot, Part, Few)
+  | edit_wine(Slot, Part, Few)
+  | drop_row(Slot)
+  | copy_row(Slot)
+  | add_row(Slot, [Few; 5])
+
+type Steps = List<Step> where it.size <= 4
+
+test "a sheet is saved or refused as a plain model says" (steps: Steps, is_reversed: Bool) {
+  var now = opening()
+  var rows = List.filled_by(4, at => Sent { slot: at, values: opening()[at].values })
+  for step in steps {
+    match step {
+      :meanwhile(slot, part, value) => {
+        var next = copy now
+        set(edit next, slot, part, value)
+        if not has_duplicates(next) { now = next }
+      }
+      :edit_cell(at, part, value) => if at < rows.size { rows[at].values[Int(part)] = value }
+      :edit_wine(slot, part, value) => for edit row in rows {
+        if row.slot is some(own) and now[own].wine == now[slot].wine {
+          row.values[Int(part)] = value
+        }
+      }
+      :drop_row(at) => if at < rows.size { rows.remove(at) }
+      :copy_row(at) => if at < rows.size { rows.push(copy rows[at]) }
+      :add_row(at, values) => {
+        rows.insert(min(at, rows.size), Sent {
+          slot: none,
+          values: arrays.map(values, few => Int(few)),
+        })
+      }
+    }
+  }
+
+  if is_reversed { rows.reverse() }
+  var state = stored(now)
+  counts = send(edit state, sheet_of(rows, stored(opening())))
+  after = expected(rows, opening(), now)
+  expect contents(state) == contents(stored(after else now))
+  expect counts == after.map(model => Counts {
+    wines_added: Set.of(model.map(plain => plain.wine)).size - 3,
+    wines_changed: [1, 2, 3].count(at => model[at].wine_values() != now[at].wine_values()),
+    bottles_added: model.size - 4,
+    bottles_changed: [0, 1, 2, 3].count(at => model[at].values[2..] != now[at].values[2..]),
+  })
+}
