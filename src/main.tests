@@ -1132,6 +1132,77 @@ test "a sheet that repeats an idempotency key gets its first reply, and a previe
   })
 }
 
+test "a sheet's row is stale while any value but its stock differs from that fetched" {
+  with_server(() => {
+    Huet { ann, wine, b, .. } = open_huet()
+    grid = fetch_grid(ann).only(["id", "stamp"])
+    (of_wine, of_bottle) = ("/wines/{wine}", "/bottles/{b}")
+    for (path, change, undo) in [
+      (of_wine, `{"name":"Montlouis"}`, `{"name":"Vouvray"}`),
+      (of_wine, `{"details":{"producer":null}}`, `{"details":{"producer":"Huet"}}`),
+      (of_bottle, `{"vintage":null}`, `{"vintage":2020}`),
+      (of_bottle, `{"size":"Demie"}`, `{"size":"75 cl"}`),
+      (of_bottle, `{"details":{"alcohol":14}}`, `{"details":{"alcohol":13}}`),
+      (of_bottle, `{"prices":{"private":9}}`, `{"prices":{"private":null}}`),
+    ] {
+      expect ann.patch(path, change).status() == 200
+      expect send_grid(ann, grid)
+        == if path == of_wine { ["2 stale", "3 stale"] } else { ["3 stale"] }
+      expect ann.patch(path, undo).status() == 200
+      expect send_grid(ann, grid).is_empty()
+    }
+  })
+}
+
+// The fetched sheet, with one shop price for both bottles.
+fn repriced(client: TestClient, euros: Int) -> Grid {
+  var grid = fetch_grid(client)
+  for row in [2, 3] { grid.set(row, "price.shop", "{euros}") }
+  grid
+}
+
+test "of two sheets at once, one is saved, while a sale stands and a list shows all or none of it" {
+  with_server(() => {
+    Huet { owner, ann, a, b, .. } = open_huet()
+    sell(ann, b, -1)
+    lay_out_for_shops(owner, [])
+    sheets = [repriced(ann, 70).text(), repriced(ann, 71).text()]
+    replies = simulate(only: [], () => tasks.map_index(4, i => match i {
+      0 | 1 => send_sheet(ann, sheets[i])
+      2 => sell_one(owner, a, 0)
+      else => owner.get("/lists/shops/text")
+    }))
+
+    winner = if replies[0].status() == 200 { 0 } else { 1 }
+    expect summary(replies[winner]) == ["bottles_changed 2"]
+    expect summary(replies[1 - winner]) == ["2 stale", "3 stale"]
+    expect fetch_grid(ann).column("price.shop") == ["7{winner},00", "7{winner},00"]
+    expect stock_of(ann, a) == 23
+    expect replies[3].body.contains("26,50") == replies[3].body.contains("250,00")
+  })
+}
+
+test "whatever fails, a sheet is saved whole or not at all, and a retry saves it once" {
+  with_server(() => {
+    ann = open_huet().ann
+    before = fetch_grid(ann)
+    var grid = repriced(ann, 70)
+    grid.add(";;Chinon;2021;Magnum;;;60;;;;;")
+    keyed = ann.with_header("idempotency-key", "rise")
+    reply = simulate(() => send_sheet(keyed, grid.text()))
+
+    after = fetch_grid(ann)
+    is_whole = after.column("price.shop") == ["70,00", "70,00", "60,00"]
+    is_untouched = after == before and ann.get("/wines").int_at("wines.size") == 1
+    expect is_whole or (is_untouched and reply.end is not :status(200))
+
+    expect send_grid(keyed, grid) == ["wines_added 1", "bottles_added 1", "bottles_changed 2"]
+    power_loss()
+    start([])
+    expect fetch_grid(ann).column("price.shop") == ["70,00", "70,00", "60,00"]
+  })
+}
+
 // The next two tests find each route by themselves, including any that's added later.
 fn set_up_team(name: Str) -> access_test.Customer {
   owner = open_cellar()
