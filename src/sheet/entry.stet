@@ -59,6 +59,16 @@ fn added(line: Line, schema: Schema) -> Entry {
 }
 
 fn edited(line: Line, id: Str, wine: Wine, bottle: Bottle, schema: Schema) -> Entry {
+  // A row is taken only with a stamp of the values that its bottle and wine have now. To change the
+  // stock, it has to be a stamp of the present stock too.
+  claim if succeeds {
+    stamp.fetched_stock(line.text(:stamp), id, wine, bottle) is some(then)
+      and line.text(:stamp) == stamp.of(id, wine, bottle, then)
+      and (result.bottle.stock == bottle.stock or then == bottle.stock)
+  }
+
+  claim if succeeds { result.bottle.wine_id == bottle.wine_id }
+
   sent_stamp = line.text(:stamp)
   fetched = stamp.fetched_stock(sent_stamp, id, wine, bottle) else {
     message = "The stamp isn't that of the bottle and its wine as they are now. Fetch a new sheet."
@@ -78,6 +88,9 @@ fn edited(line: Line, id: Str, wine: Wine, bottle: Bottle, schema: Schema) -> En
 
 // Returns none if saving what was sent would undo a sale or a delivery.
 fn stock_to_save(fetched: Stock, sent: Stock, now: Stock) -> Stock? {
+  claim (result is none) == (sent != fetched and now != fetched)
+  claim if result is some(stock) { stock - now == sent - fetched }
+
   if sent == fetched { now } else if now == fetched { sent } else { none }
 }
 

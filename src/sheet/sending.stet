@@ -17,6 +17,9 @@ pub Counts is Json
 
 // Fails with BadSheet before it has changed anything. The quotas are left to `State.rules`.
 pub fn apply(edit state: State, sheet: [u8], new_id: fn() -> Text) -> Counts {
+  claim if fails { identical(state, old state) }
+  claim removes_nothing(old state, state)
+
   Entries { edits, additions } = entry.read_all(sheet, state)
   changed = changed_wines(edits, state)
   var holders = wines_by_identity(changed, state)
@@ -29,6 +32,13 @@ pub fn apply(edit state: State, sheet: [u8], new_id: fn() -> Text) -> Counts {
   problems = duplicates(entries, repeated, state)
   if not problems.is_empty() { fail BadSheet { problems } }
   save(edit state, entries)
+}
+
+spec fn removes_nothing(before: State, after: State) -> Bool {
+  every id: Text {
+    (before.wines.row(id) is none or after.wines.row(id) is not none)
+      and (before.bottles.row(id) is none or after.bottles.row(id) is not none)
+  }
 }
 
 fn changed_wines(edits: [Entry], state: State) -> Map<Text, Wine> {
