@@ -62,6 +62,33 @@ Index
   Vouvray : 1
 ```
 
+## A price rise in a spreadsheet
+
+Go on from the first list, and fetch the cellar:
+
+```sh
+sheet() { curl -s "127.0.0.1:8080/sheet$1" -H "Authorization: Bearer $token" "${@:2}"; }
+sheet '' -o cellar.csv
+```
+
+Open cellar.csv in a spreadsheet, with semicolons as the separator and a decimal comma. Column G is `price.restaurant`. To raise it by 5%, fill a spare column with `=IF(G2="";"";ROUND(G2*1,05;2))`, paste its values over G's, and delete the spare column. Leave `id` and `stamp` alone, and save the file as CSV in UTF-8. These columns then read:
+
+```text
+name;vintage;size;stock;price.restaurant
+Vouvray;2020;Magnum;6;60,9
+Vouvray;2019;75 cl;48;27,83
+Savennières;2021;75 cl;24;22,05
+```
+
+Preview it, and then send it:
+
+```sh
+sheet '?preview=true' -H 'Content-Type: text/csv' --data-binary @cellar.csv
+sheet '' -H 'Content-Type: text/csv' --data-binary @cellar.csv
+```
+
+Both reply `{"wines_added":0,"wines_changed":0,"bottles_added":0,"bottles_changed":3}`, but only the second saves. Sales that were made meanwhile stand. Fetch a new sheet before the next change, since the rows that changed are now stale in this one.
+
 ## Routes
 
 The owner can do all that staff can. An error has an `error` code, a `message`, and often the `field` that's wrong. A write that repeats an `idempotency-key` header isn't done twice.
@@ -78,6 +105,7 @@ The owner can do all that staff can. An error has an `error` code, a `message`, 
 | Staff | `GET`, `POST /wines/:id/bottles`; `GET`, `PATCH`, `DELETE /bottles/:id` | `vintage`, `size`, `details`, `stock`, `prices` |
 | Staff | `POST /bottles/:id/stock` | `change`, such as -6 for a sale |
 | Staff | `GET /lists/:name`, `GET /lists/:name/text` | The list for the template of that name |
+| Staff | `GET`, `POST /sheet` | The cellar as CSV. See below. `?preview=true` gets the same reply, and saves nothing |
 
 A `PATCH` keeps what it leaves out, and a null removes a price, a detail or a vintage.
 
@@ -101,6 +129,26 @@ A `PATCH` keeps what it leaves out, and a null removes a price, a detail or a vi
 **A list's text** goes to customers, so it has no warnings. Its reply has two headers instead: `unpriced-bottles` counts `unpriced`, and `look-alike-wines` counts the different ids in `look_alike`.
 
 **A page has to have room for any bottle:** the two title lines, all of its headings as they'd print at the top of a page, with "(suite)" on those that began earlier, and its own lines. That holds whether or not a page would start there. Otherwise the reply is 422 `page_too_short`, with the `bottle_id` that needs most (the first in the list, on a tie) and its `lines_needed`. Above 500, the message says to widen the page or print fewer details.
+
+**A sheet** has a row for each bottle. Its columns are `id`, `stamp`, `name`, `vintage`, `size`, `stock`, `price.restaurant`, `price.shop` and `price.private`, then `wine.F` and `bottle.F` for each field F. Text that a spreadsheet would run or alter has a leading ', which reading removes.
+- A sheet that's sent may have up to 16 MB, so send a larger one with fewer columns or in parts. It's saved whole or not at all, and never removes a wine or a bottle.
+- Columns come in any order. One that's left out keeps its values, and an empty cell removes its value. A decimal point will do for a comma, but a price can't have three decimals.
+- A row with an `id` changes that bottle and its wine, and needs its `stamp`. A `stock` that's as fetched leaves the stock alone.
+- A row with no `id` adds a bottle, and needs a name and a size. It joins the wine that has that name and those details once the sheet's changes are made, or else a new one.
+
+A quota gives 409. Other faults give 422 `bad_sheet`, whose `problems` has the first 100 faulty rows. Each has its `row` (the header is 1), a `message`, the `column` if one is at fault, and an `error`:
+
+| `error` | Meaning |
+|-|-|
+| `unreadable` | Broken CSV or UTF-8 |
+| `bad_column` | An unknown or repeated column |
+| `bad_value` | A value that the column doesn't take, or a missing name, size or stock |
+| `not_found` | No bottle has that id |
+| `stale` | The stamp is missing or another row's, or the bottle or its wine now differs from that fetched. The stock only counts if its cell was edited |
+| `disagrees` | An earlier row gives the same wine another name or other details |
+| `duplicate` | An id is there twice, or the sheet would leave two wines or two bottles the same |
+
+An ordinary sheet of 20,000 rows takes about 0.2 s either way. Other writes, such as sales, wait while one is checked and saved. With every value at its 200 bytes, a fetched sheet is 250 MB and takes 2 s, and changing all of its rows takes about 5 s.
 
 A cellar may have 30 fields of its own, 100 templates, 20,000 wines and 20,000 kinds of bottle. With every value at its 200 bytes and the narrowest page, the longest list is about 650 MB of JSON, and takes up to ten seconds and 2.7 GB of memory. A server with too little memory for a list answers 507.
 
@@ -126,6 +174,8 @@ A cellar may have 30 fields of its own, 100 templates, 20,000 wines and 20,000 k
 - No route lets anyone but the owner change a field or a template, or leaves a bottle without its wine. Both are also checked on every change.
 - Given the account that `OWNER_NAME` names, the accounts that are chosen for removal are all the other owners' if it's an owner's, and otherwise none.
 - The step that saves a sale or a delivery changes that bottle's stock by exactly the amount that it's given, and no price or other bottle. It refuses just when there's no such bottle, or the stock would be below 0 or above 1,000,000.
+- The step that reads a sheet's row with an id takes it only if its stamp is the one for that bottle's and wine's present values, stock aside. It changes the stock only if the stamp has the present stock too. That different values get different stamps rests on SHA-256, and that a stamp covers every value is only tested.
+- The step that checks and saves a sheet removes no wine or bottle, and changes nothing if it finds a faulty row.
 
 **Where the proofs stop:**
 - They say which heading each line stands for, and which price or term is written. The words and digits themselves are only tested: how a heading, a bottle's details and a price are written, that wrapping loses none of them, and that the printed index says what `index` does.
@@ -136,5 +186,7 @@ A cellar may have 30 fields of its own, 100 templates, 20,000 wines and 20,000 k
 **Checked at run time:** the quotas, on every change.
 
 **Only tested:** the order of a list and of its index; that a group and a wine's vintages stay together; that details rise as high as they can; that no other field is printed; a refusal's message; the text's two headers; that the routes save what was sent, pick the named template, and send the list or its refusal as JSON and as text; that a field in use can't be removed; signing in, and who may manage staff; that a start finds the named account, removes the chosen ones before it answers, and never brings them back; simultaneous sales, retries and surviving a crash.
+
+**Only tested, of sheets:** what a fetched one holds, and its marks; that an unedited one changes nothing; how cells are read, and that what's read is what's saved; which rows are faulty, and the counts; previews and retries; and that one is saved whole through crashes and beside other requests. Generated sheets are held against a plain model of the rules. None has been opened in a real spreadsheet.
 
 One test reads generated lists back from their printed text and holds them against the cellar, with filters, numbers and the owner's orderings. Another holds each customer's list against a plain record of what staff did, on a simulated server. The largest cellar is run through the real one.
