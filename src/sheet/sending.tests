@@ -1,5 +1,4 @@
 // These tests fetch and send sheets on a plain State, with no server.
-import arrays
 import /src/cellar { Price, Prices, Stock, Year }
 import /src/field { Details, Field, Number, Value }
 import /src/label { Label }
@@ -224,9 +223,10 @@ test "a sheet is saved or refused as a plain model says" (steps: Steps, is_rever
       :drop_row(at) => if at < rows.size { rows.remove(at) }
       :copy_row(at) => if at < rows.size { rows.push(copy rows[at]) }
       :add_row(at, values) => {
+        [name, producer, vintage, price, stock] = values
         rows.insert(min(at, rows.size), Sent {
           slot: none,
-          values: arrays.map(values, few => Int(few)),
+          values: [name, producer, vintage, price, stock],
         })
       }
     }
