@@ -1,7 +1,7 @@
 # Notes
 
 ## Open questions about the spec
-None.
+- Should vintages at one price share a line even if they differ in a detail that the list prints, such as 12,5° and 13°? The ticket asks only for one size and price. But that line would lose a detail, or give one to the wrong vintage, which rule 3 forbids. So they keep their own lines.
 
 ## Rules that must always hold
 1. Every qualifying bottle is on the list exactly once, and no other bottle is.
@@ -19,6 +19,8 @@ None.
 13. A fetched sheet that's sent back unedited changes nothing, whatever its values.
 14. A sheet never overwrites a price, a detail or a stock that has come to differ since it was fetched.
 15. A sheet never removes a wine or a bottle.
+16. Bottles share a line only if they're of one wine and one size, and have the same price for that customer.
+17. A template without `join_vintages` gives each bottle its own line, and prints the text that it did before that setting existed.
 
 ## Other rules that a user would notice
 - One server holds one cellar. Lists aren't public, since they show trade prices.
@@ -28,7 +30,9 @@ None.
 - The owner chooses a new staff member's first password, so could sign in as them until they change it.
 - A bottle qualifies if it passes the template's filters, has at least its `min_stock` and has a price for its kind of customer. One that lacks only that price is left off and reported.
 - A customer is a kind of buyer: restaurant, shop or private. Each price is printed as staff typed it, and no VAT is worked out.
-- A wine is named once in its group, with a line beneath it for each vintage and size. Vintages at the same price still get a line each.
+- A wine is named once in its group, with a line beneath it for each vintage and size.
+- With `join_vintages`, a wine's listed bottles share a line if they're in the same groups, and have the same size, price and described details, vintage aside. Having no value differs from having one.
+- A shared line stands where its oldest bottle's would, and has every vintage, oldest first. The index counts each of its bottles, and a refusal names the oldest.
 - Groups follow the field's order. Values that it leaves out come next, alphabetically, whatever their case and accents. Bottles with no value come last, under "Non précisé".
 - Within a group, wines go by name, and a wine's bottles by vintage, oldest first, and then by size.
 - Wines of one name go by each field in `describe` in turn, ordered as groups are. That uses the wine's own value and not a bottle's, so vintage and size play no part. Ties stay as they were entered.
