@@ -483,6 +483,8 @@ test "a list follows the prices and stock that staff keep" {
 
     expect anonymous().get("/lists/chr").status() == 401
     expect ann.get("/lists/chr").text_at("pages.0.lines.4.bottle_id") == id
+    expect ann.get("/lists/chr").json_at("pages.0.lines.4.bottle_ids") == json.encode([id])
+    expect ann.get("/lists/chr").json_at("pages.0.lines.3") == `{"kind":"wine","text":"  Chablis"}`
     expect ann.get("/lists/chr/text").body.contains(". 18,00 €\n")
     expect ann.get("/lists/shops").int_at("pages.size") == 0
     expect ann.get("/lists/shops").text_at("unpriced.0") == id

@@ -46,7 +46,7 @@ pub spec fn is_on(
 ) -> Bool {
   any line in lines {
     any item in items {
-      line.bottle_id == item.bottle_id and has_term(item, term, layout, schema)
+      line.bottle_ids.has(item.bottle_id) and has_term(item, term, layout, schema)
     }
   }
 }
@@ -118,11 +118,11 @@ fn terms_of(offer: Offer, layout: Template, schema: Schema) -> List<Text> {
 fn terms_in(lines: [Line], terms_by_bottle: Map<Text, List<Text>>) -> List<Text> {
   claim every term: Text {
     result.has(term) == any line in lines {
-      line.bottle_id is some(id) and terms_by_bottle.get(id) is some(terms) and terms.has(term)
+      any id in line.bottle_ids { terms_by_bottle.get(id) is some(terms) and terms.has(term) }
     }
   }
 
-  ids = lines.filter_map(line => line.bottle_id)
+  ids = lines.flat_map(line => line.bottle_ids)
   ids.flat_map(id => terms_by_bottle.get(id) else panic("only offers are printed"))
 }
 

@@ -16,16 +16,28 @@ pub table Kind | is_content: Bool {
 // A heading, and how many others it's beneath.
 pub data Placed { heading: Frozen<Heading>, depth: Size }
 
-// Of a bottle's lines, the one with its price has its id. Each line of a group's or a wine's
+// A line with a price has the ids of the bottles that it's for. Each line of a group's or a wine's
 // heading `states` that heading.
 pub data Line {
   kind: Kind,
   text: Text,
-  bottle_id: Text? = none,
+  bottle_ids: List<Text> = [],
   states: ProofOnly<Placed?> = proof_only(none),
 }
 
-pub Line is Json { skip states }
+// A list can have millions of lines, so `bottle_id` is only worked out as each is written.
+pub data SentLine { kind: Kind, text: Text, bottle_id: Text?, bottle_ids: List<Text> = [] }
+pub SentLine is Json { omits_defaults = true }
+
+pub Line is StandIn {
+  fn stand_in(self) -> SentLine {
+    SentLine { kind: @kind, text: @text, bottle_id: @bottle_ids.first(), bottle_ids: @bottle_ids }
+  }
+
+  fn from_stand_in(take sent: SentLine) -> Line? {
+    Line { kind: sent.kind, text: sent.text, bottle_ids: sent.bottle_ids }
+  }
+}
 
 // Lines that have to be on one page: a `body`, and the `headings` that start at it. `repeated` has
 // the headings that started earlier, for when the block is first on its page.

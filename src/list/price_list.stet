@@ -48,7 +48,7 @@ spec fn is_true_to(seen: Sighting, item: Item, layout: Template) -> Bool {
 spec fn reads_truly(lines: [Line], items: [Item], layout: Template) -> Bool {
   every at, line in lines {
     every item in items {
-      if line.bottle_id == item.bottle_id {
+      if line.bottle_ids.has(item.bottle_id) {
         is_true_to(Sighting { line, headings: read_from_top(lines[..at]).open }, item, layout)
       }
     }
@@ -96,7 +96,7 @@ pub fn make(items: [Item], layout: Template, schema: Schema) -> PriceList {
   // Each qualifying bottle is on the list once, and no other is.
   claim if succeeds {
     is_permutation(
-      lines_of(result.pages).filter_map(line => line.bottle_id),
+      lines_of(result.pages).flat_map(line => line.bottle_ids),
       items.filter(item => selection.qualifies(item, layout)).map(item => item.bottle_id),
     )
   }

@@ -221,7 +221,7 @@ fn read_bottles(list: PriceList) -> List<SeenBottle> {
       words = facts_in(text)
       if text.ends_with("€") {
         expect depths_on_page.size == headings.size
-        id = lines[at - 1].bottle_id else panic("a price has no bottle")
+        [id] = lines[at - 1].bottle_ids else panic("a price is for one bottle")
         seen.push(SeenBottle {
           id,
           page: page.number,

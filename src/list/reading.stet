@@ -13,7 +13,7 @@ pub spec fn read_from_top(lines: [Line]) -> Reading { Reading { open: [], seen: 
 pub spec fn Reading.after(self, lines: [Line]) -> Reading {
   line = lines.last() else return self
   before = @after(lines[..lines.size - 1])
-  if line.bottle_id is not none {
+  if line.bottle_ids.size > 0 {
     Reading { ..before, seen: before.seen + [Sighting { line, headings: before.open }] }
   } else if line.states is some(placed) {
     Reading { ..before, open: before.open.first_items(placed.depth) + [placed.heading] }
@@ -23,7 +23,7 @@ pub spec fn Reading.after(self, lines: [Line]) -> Reading {
 }
 
 // Such a line changes nothing for a reader.
-pub spec fn is_plain(line: Line) -> Bool { line.bottle_id is none and line.states is none }
+pub spec fn is_plain(line: Line) -> Bool { line.bottle_ids.is_empty() and line.states is none }
 
 // The lines that the blocks would make on one endless page.
 pub spec fn unbroken(blocks: [Block]) -> [Line] {
@@ -53,7 +53,7 @@ pub proof fn skips_plain(start: Reading, lines: [Line]) {
 
 // Such a line closes every heading that was open.
 pub spec fn is_outermost(line: Line) -> Bool {
-  line.bottle_id is none and line.states is some(placed) and placed.depth == 0
+  line.bottle_ids.is_empty() and line.states is some(placed) and placed.depth == 0
 }
 
 pub spec fn starts_outermost(lines: [Line]) -> Bool { lines.size > 0 and is_outermost(lines[0]) }
@@ -64,7 +64,7 @@ pub spec fn has_outermost(lines: [Line]) -> Bool {
 
 // Whether each price is below an outermost heading, so that no earlier page has a bearing on it.
 pub spec fn stands_alone(lines: [Line]) -> Bool {
-  every at, line in lines { line.bottle_id is none or has_outermost(lines[..at]) }
+  every at, line in lines { line.bottle_ids.is_empty() or has_outermost(lines[..at]) }
 }
 
 pub proof fn starts_afresh(start: Reading, lines: [Line]) {
@@ -121,7 +121,7 @@ pub proof fn pages_read_unbroken(pages: [paging.Page]) {
 // Whether these lines print one heading, and nothing else.
 pub spec fn is_heading(lines: [Line], heading: Frozen<Heading>, depth: Int) -> Bool {
   lines.size > 0 and every line in lines {
-    line.bottle_id is none
+    line.bottle_ids.is_empty()
       and line.states is some(placed)
       and placed.heading == heading
       and placed.depth == depth
@@ -153,7 +153,7 @@ pub proof fn opens_one_more(
 // Whether a bottle's lines end with the one that has its id.
 pub spec fn is_body(lines: [Line]) -> Bool {
   lines.size > 0
-    and lines[lines.size - 1].bottle_id is not none
+    and lines[lines.size - 1].bottle_ids.size > 0
     and every line in lines[..lines.size - 1] { is_plain(line) }
 }
 

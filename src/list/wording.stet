@@ -22,7 +22,7 @@ pub spec fn shows_price(line: Line, price: Price) -> Bool {
 }
 
 pub spec fn is_line_for(line: Line, offer: Offer) -> Bool {
-  line.bottle_id == offer.item.bottle_id and shows_price(line, offer.price)
+  line.bottle_ids == [offer.item.bottle_id] and shows_price(line, offer.price)
 }
 
 pub spec fn all_fit(lines: [Line], width: Int) -> Bool {
@@ -163,7 +163,7 @@ fn bottle_lines(entry: Entry, layout: Template, schema: Schema) -> List<Line> {
   )
 
   var lines = rows.map(text => Line { kind: :bottle, text })
-  lines[lines.size - 1].bottle_id = entry.offer.item.bottle_id
+  lines[lines.size - 1].bottle_ids = [entry.offer.item.bottle_id]
   lines
 }
 

@@ -88,10 +88,10 @@ proof fn index_is_skipped(pages: [Page], index_pages: [Page]) {
 
 // A reader sees each line that has a bottle's id, and no other.
 proof fn sees_each_price(lines: [Line]) {
-  claim read_from_top(lines).seen.map(seen => seen.line.bottle_id else "")
-    == lines.filter_map(line => line.bottle_id)
+  claim read_from_top(lines).seen.flat_map(seen => seen.line.bottle_ids)
+    == lines.flat_map(line => line.bottle_ids)
   claim every at, line in lines {
-    if line.bottle_id is not none {
+    if line.bottle_ids.size > 0 {
       read_from_top(lines).seen.has(Sighting { line, headings: read_from_top(lines[..at]).open })
     }
   }
@@ -130,12 +130,12 @@ proof fn shows_entries(
 
   require wording.reads_as(lines, entries)
   claim is_permutation(
-    lines.filter_map(line => line.bottle_id),
+    lines.flat_map(line => line.bottle_ids),
     items.filter(item => selection.qualifies(item, layout)).map(item => item.bottle_id),
   )
   claim reads_truly(lines, items, layout)
   claim every line in lines {
-    if line.bottle_id is some(id) {
+    every id in line.bottle_ids {
       any offer in offers { offer.item.bottle_id == id }
     }
   }
@@ -143,9 +143,10 @@ proof fn shows_entries(
   sees_each_price(lines)
   offered_item(offers, items, layout)
   offered = offers.map(offer => offer.item)
-  prove lines.filter_map(line => line.bottle_id) == offered.map(item => item.bottle_id)
+  prove lines.flat_map(line => line.bottle_ids) == offered.map(item => item.bottle_id)
   prove every at, seen in read_from_top(lines).seen {
-    seen.line.bottle_id == offers[at].item.bottle_id and is_true_to(seen, offers[at].item, layout)
+    seen.line.bottle_ids == [offers[at].item.bottle_id]
+      and is_true_to(seen, offers[at].item, layout)
   }
 }
 
@@ -186,7 +187,7 @@ proof fn tears_off(above: [Line], lines: [Line], items: [Item], layout: Template
   whole = above + lines
   prove every at, line in lines {
     whole[above.size + at] == line
-      and (line.bottle_id is none
+      and (line.bottle_ids.is_empty()
         or read_from_top(whole[..above.size + at]).open == read_from_top(lines[..at]).open)
   } by {
     prove whole[..above.size + at] == above + lines[..at]
@@ -228,7 +229,7 @@ proof fn index_stays_exact(
   }
 
   require every line in lines_of(sheets) {
-    if line.bottle_id is some(id) {
+    every id in line.bottle_ids {
       any offer in offers { offer.item.bottle_id == id }
     }
   }
