@@ -5,6 +5,7 @@ import tasks
 import server/access_test
 import server/request_search
 import server/scenarios { TestClient, anonymous, as_user, kill, power_loss, start }
+import ./list/paging { SentLine }
 import ./sheet/problem { Problem }
 import ./template { Customer }
 
@@ -729,6 +730,156 @@ test "headings look alike by their whole text, however it was put together and t
     for id in ids { _ = offer_to_shops(owner, id, 2021, 150) }
     lay_out_for_shops(owner, [], ["producer"])
     expect_warnings(owner, [[ids[0], ids[2]]], wines: 2, unpriced: 0)
+  })
+}
+
+// Enters the bottles A to E, last first, and returns their ids.
+fn enter_vouvray(client: TestClient) -> (Text, Text, Text, Text, Text) {
+  path = "/wines/{create(client, "/wines", `{"name":"Vouvray"}`)}/bottles"
+  ids = [
+    `{"size":"75 cl","stock":48,"prices":{"shop":26.5}}`,
+    `{"vintage":2021,"size":"75 cl","stock":24,"prices":{"shop":26.5,"private":42}}`,
+    `{"vintage":2020,"size":"Magnum","stock":3,"prices":{"shop":58,"private":85}}`,
+    `{"vintage":2020,"size":"75 cl","stock":12,"prices":{"shop":28,"private":39}}`,
+    `{"vintage":2019,"size":"75 cl","stock":6,"prices":{"shop":26.5,"private":39}}`,
+  ].map(body => create(client, path, body))
+  (ids[4], ids[3], ids[2], ids[1], ids[0])
+}
+
+const joined = `{"title":"Tarif","customer":"shop","join_vintages":true,"page":{"width":40}}`
+
+fn joined_with(more: Str) -> Text { joined.replace(`"page"`, more + `,"page"`) }
+
+fn use_template(owner: TestClient, body: Str) {
+  expect owner.put("/templates/shops", body).status() == 200
+}
+
+// Each line that has a price, without its dots, and its `bottle_ids`.
+fn priced_lines(client: TestClient) -> List<(Text, List<Text>)> {
+  list = json.parse(client.get("/lists/shops").body)
+  var lines = List<SentLine>()
+  for page in list.at("pages").items() { lines.append(page.at("lines").decode<List<SentLine>>()) }
+  expect lines.all(line => line.bottle_id == line.bottle_ids.first())
+  lines
+    .filter(line => line.text.ends_with("€"))
+    .map(line => (line.text.replace(".", "").trim().replace("  ", " at "), line.bottle_ids))
+}
+
+fn page_one(client: TestClient) -> Text { client.get("/lists/shops/text").body.cut('\u{c}').0 }
+
+test "vintages of one size share a line if they have one price for the list's customer" {
+  with_server(() => {
+    owner = open_cellar()
+    (a, b, c, d, e) = enter_vouvray(owner)
+    use_template(owner, joined)
+    expect owner.get("/templates/shops").json_at("join_vintages") == "true"
+    expect priced_lines(owner).map(line => line.1) == [[a, d, e], [b], [c]]
+    expect page_one(owner) == """
+      Tarif                               p. 1
+      ----------------------------------------
+      Vouvray
+        2019, 2021, NM, 75 cl ........ 26,50 €
+        2020, 75 cl .................. 28,00 €
+        2020, Magnum ................. 58,00 €
+
+      """
+
+    use_template(owner, joined.replace("shop", "private"))
+    expect owner.get("/lists/shops").json_at("unpriced") == json.encode([e])
+    expect priced_lines(owner) == [
+      ("2019, 2020, 75 cl at 39,00 €", [a, b]),
+      ("2020, Magnum at 85,00 €", [c]),
+      ("2021, 75 cl at 42,00 €", [d]),
+    ]
+  })
+}
+
+test "vintages are only joined if the template says true" {
+  with_server(() => {
+    owner = open_cellar()
+    (a, b, c, d, e) = enter_vouvray(owner)
+    reply = owner.put("/templates/shops", joined.replace(`"join_vintages":true,`, ""))
+    expect reply.json_at("join_vintages") == "false"
+    expect priced_lines(owner).map(line => line.1) == [[a], [b], [c], [d], [e]]
+
+    for value in [`"yes"`, `"true"`, "1", "null"] {
+      refusal = owner.put("/templates/shops", joined.replace("true", value))
+      expect refusal.status() == 400 and refusal.text_at("field") == "join_vintages"
+    }
+  })
+}
+
+test "a shared line follows sales and prices after a restart, and never takes in another size" {
+  with_server(() => {
+    owner = open_cellar()
+    (a, b, c, d, e) = enter_vouvray(owner)
+    use_template(owner, joined)
+    sell(owner, a, 6)
+    expect owner.patch("/bottles/{c}", `{"prices":{"shop":26.5}}`).status() == 200
+    kill()
+    start([])
+    expect priced_lines(owner) == [
+      ("2020, 75 cl at 28,00 €", [b]),
+      ("2020, Magnum at 26,50 €", [c]),
+      ("2021, NM, 75 cl at 26,50 €", [d, e]),
+    ]
+  })
+}
+
+test "a size that's lifted into the heading leaves just the vintages on a shared line" {
+  with_server(() => {
+    owner = open_cellar()
+    (a, b, _, d, e) = enter_vouvray(owner)
+    use_template(owner, joined_with(`"describe":["size"],"min_stock":6`))
+    expect page_one(owner).lines()[2] == "Vouvray — 75 cl"
+    expect priced_lines(owner)
+      == [("2019, 2021, NM at 26,50 €", [a, d, e]), ("2020 at 28,00 €", [b])]
+  })
+}
+
+test "a long shared line wraps on one page, or else the refusal names its oldest bottle" {
+  with_server(() => {
+    owner = open_cellar()
+    _ = enter_vouvray(owner)
+    madiran = create(owner, "/wines", `{"name":"Madiran"}`)
+    ids = List.filled_by(13, age => offer_to_shops(owner, madiran, 2013 - age, 20)).reversed()
+    use_template(owner, joined.replace("40", `40,"lines":6`))
+    expect_refusal(owner, ids[0], 7)
+
+    use_template(owner, joined.replace("40", `40,"lines":7`))
+    expect priced_lines(owner)[0].1 == ids
+    expect owner.get("/lists/shops").text_at("pages.1.lines.2.text") == "Vouvray"
+    expect page_one(owner) == """
+      Tarif                               p. 1
+      ----------------------------------------
+      Madiran
+        2001, 2002, 2003, 2004,
+            2005, 2006, 2007, 2008,
+            2009, 2010, 2011, 2012,
+            2013, 75 cl .............. 20,00 €
+
+      """
+  })
+}
+
+test "a vintage keeps its own line if the list prints a detail in which it differs" {
+  with_server(() => {
+    owner = open_cellar()
+    (a, b, c, d, e) = enter_vouvray(owner)
+    expect owner.patch("/bottles/{d}", `{"details":{"colour":"Blanc"}}`).status() == 200
+    use_template(owner, joined_with(`"describe":["vintage"],"index_by":["colour"]`))
+    expect priced_lines(owner)[0] == ("2019, 2021, NM, 75 cl at 26,50 €", [a, d, e])
+    expect owner.get("/lists/shops").json_at("index") == `[{"term":"Blanc","pages":[1]}]`
+
+    use_template(owner, joined_with(`"describe":["colour"]`))
+    expect priced_lines(owner)[0] == ("2019, NM, 75 cl at 26,50 €", [a, e])
+    expect priced_lines(owner)[3] == ("2021, 75 cl, Blanc at 26,50 €", [d])
+
+    use_template(owner, joined_with(`"group_by":["colour"]`))
+    expect priced_lines(owner).map(line => line.1) == [[d], [a, e], [b], [c]]
+
+    use_template(owner, joined_with(`"group_by":["vintage"]`))
+    expect priced_lines(owner).map(line => line.1) == [[a], [b], [c], [d], [e]]
   })
 }
 

@@ -39,6 +39,7 @@ pub data Template {
   describe: ManyFields = [],
   index_by: FewFields = ["name"],
   page: PageSize = PageSize {},
+  join_vintages: Bool = false,
 }
 
 pub Template is Json

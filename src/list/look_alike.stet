@@ -18,7 +18,7 @@ fn look_of(entry: Entry, schema: Schema) -> Look {
 
 // Returns the ids of each set of wines that look alike in a group, all in the list's order.
 pub fn wines(entries: [Entry], schema: Schema) -> List<List<Text>> {
-  sharing_a_look(entries.map(entry => (entry.offer.item.wine_id, look_of(entry, schema))))
+  sharing_a_look(entries.map(entry => (entry.oldest().item.wine_id, look_of(entry, schema))))
 }
 
 fn sharing_a_look(listed: [(Text, Look)]) -> List<List<Text>> {

@@ -1,6 +1,7 @@
 // Groups a list's bottles, and lifts what they share into their headings.
 import /src/field { Name, Value }
 import /src/template { Template }
+import ./joining
 import ./selection { Item, Offer }
 
 pub data Detail { name: Text, value: Value }
@@ -10,8 +11,11 @@ pub type Subject = group(name: Text, value: Value?) | wine(id: Text, name: Value
 
 pub data Heading { subject: Subject, details: List<Detail> }
 
-// A bottle, and the headings that it's beneath, from the outermost down to its wine's.
-pub data Entry { offer: Offer, headings: List<Frozen<Heading>> }
+// The bottles of one line, oldest first, and the headings that they're beneath, from the outermost
+// down to their wine's.
+pub data Entry { offers: List<Offer>, headings: List<Frozen<Heading>> } where offers.size > 0
+
+pub fn Entry.oldest(self) -> read Offer { @offers[0] }
 
 pub spec fn is_true_of(heading: Heading, item: Item) -> Bool {
   is_about_item = match heading.subject {
@@ -41,14 +45,19 @@ spec fn mentions(heading: Heading, name: Text) -> Bool {
     or (heading.subject is :group(by, _) and by == name)
 }
 
+pub spec fn offers_in(found: [Entry]) -> [Offer] { found.flat_map(entry => entry.offers) }
+
+pub spec fn is_sound(entry: Entry, layout: Template) -> Bool {
+  has_every_level(entry.headings, layout) and every offer in entry.offers {
+    every heading in entry.headings { is_true_of(heading, offer.item) }
+  }
+}
+
 // The offers have to be sorted, or a group would be split in two.
 pub fn entries(offers: [Offer], layout: Template) -> List<Entry> {
-  claim identical(result.map(entry => entry.offer), offers)
-  claim every entry in result {
-    every heading in entry.headings { is_true_of(heading, entry.offer.item) }
-  }
-
-  claim every entry in result { has_every_level(entry.headings, layout) }
+  claim is_permutation(offers_in(result), offers)
+  claim if not layout.join_vintages { identical(result.map(entry => entry.offers[0]), offers) }
+  claim every entry in result { is_sound(entry, layout) }
 
   entries_beneath([], offers, layout)
 }
@@ -59,22 +68,23 @@ fn entries_beneath(above: [Frozen<Heading>], offers: [Offer], layout: Template) 
   }
 
   proved require follows_levels(above, layout)
-  claim identical(result.map(entry => entry.offer), offers)
-  claim every entry in result {
-    every heading in entry.headings { is_true_of(heading, entry.offer.item) }
-  }
-
-  claim every entry in result { has_every_level(entry.headings, layout) }
+  claim is_permutation(offers_in(result), offers)
+  claim if not layout.join_vintages { identical(result.map(entry => entry.offers[0]), offers) }
+  claim every entry in result { is_sound(entry, layout) }
   claim terminates
   decreases layout.group_by.size + 1 - above.size
 
   depth = above.size
-  if depth > layout.group_by.size { return offers.map(offer => Entry { offer, headings: above }) }
+  if depth > layout.group_by.size {
+    return joining.lines(offers, layout).map(line => Entry { offers: line, headings: above })
+  }
 
   var found = List<Entry>()
   groups = offers.chunks_by(offer => subject_at(depth, offer.item, layout))
   for at, group in groups {
-    invariant identical(found.map(entry => entry.offer), groups[..at].flat_map(done => done))
+    invariant is_permutation(offers_in(found), groups[..at].flat_map(done => done))
+    invariant layout.join_vintages
+      or identical(found.map(entry => entry.offers[0]), groups[..at].flat_map(done => done))
 
     subject = subject_at(depth, group[0].item, layout)
     heading = Heading { subject, details: shared_details(unstated(layout.describe, above), group) }
@@ -99,21 +109,24 @@ fn shared_details(names: [Name], group: [Offer]) -> List<Detail> {
     .filter(detail => group.all(offer => offer.item.values.get(detail.name) == detail.value))
 }
 
-// What's left for the bottle's own line. Its vintage and size are shown even if the template
-// doesn't name them.
+// What's left for the bottles' own line: each one's vintage, and then what they have in common.
+// Vintage and size are shown even if the template doesn't name them.
 pub fn Entry.own_details(self, layout: Template) -> List<Detail> {
   // Each detail that the template describes is on this line, unless it's in a heading.
   claim every name in layout.describe {
-    if @offer.item.values.has(name) {
+    if @oldest().item.values.has(name) {
       result.any(detail => detail.name == name) or @headings.any(heading => mentions(heading, name))
     }
   }
 
-  claim every detail in result { @offer.item.values.get(detail.name) == detail.value }
+  claim every detail in result {
+    any offer in @offers { offer.item.values.get(detail.name) == detail.value }
+  }
 
-  first: List<Name> = ["vintage", "size"]
-  names = first + layout.describe.filter(name => not first.has(name))
-  details_of(@offer.item, unstated(names, @headings))
+  vintage = unstated(["vintage"], @headings)
+  common: List<Name> = ["size"] + layout.describe.filter(name => name is not "vintage" | "size")
+  @offers.flat_map(offer => details_of(offer.item, vintage))
+    + details_of(@oldest().item, unstated(common, @headings))
 }
 
 fn details_of(item: Item, names: [Name]) -> List<Detail> {

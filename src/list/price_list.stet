@@ -80,10 +80,10 @@ spec fn is_sound(page: NumberedPage, number: Int, size: PageSize) -> Bool {
     and every line in page.lines { columns(line.text) <= size.width }
 }
 
-// Whether a refusal has the first of the bottles that need most lines, and that height.
-spec fn names_tallest(short: PageTooShort, offers: [Offer], blocks: [Block]) -> Bool {
-  offers.size == blocks.size and any at, block in blocks {
-    short.bottle_id == offers[at].item.bottle_id
+// Whether a refusal names the first of the entries that need most lines, and has that height.
+spec fn names_tallest(short: PageTooShort, entries: [Entry], blocks: [Block]) -> Bool {
+  entries.size == blocks.size and any at, block in blocks {
+    short.bottle_id == entries[at].offers[0].item.bottle_id
       and short.lines_needed == 2 + block.lines().size
       and blocks.all(other => other.lines().size <= block.lines().size)
       and blocks[..at].all(earlier => earlier.lines().size < block.lines().size)
@@ -130,8 +130,8 @@ pub fn make(items: [Item], layout: Template, schema: Schema) -> PriceList {
     == wording.blocks(outline.entries(sorted_offers(items, layout, schema), layout), layout, schema)
       .any(block => 2 + block.lines().size > layout.page.lines)
   claim if fails short {
-    listed = sorted_offers(items, layout, schema)
-    names_tallest(short, listed, wording.blocks(outline.entries(listed, layout), layout, schema))
+    listed = outline.entries(sorted_offers(items, layout, schema), layout)
+    names_tallest(short, listed, wording.blocks(listed, layout, schema))
   }
 
   offers = sorted_offers(items, layout, schema)
@@ -142,7 +142,7 @@ pub fn make(items: [Item], layout: Template, schema: Schema) -> PriceList {
   if blocks.find_max_by(block => block.height()) is some(tallest)
       and blocks[tallest].height() > room {
     fail PageTooShort {
-      bottle_id: offers[tallest].item.bottle_id,
+      bottle_id: entries[tallest].oldest().item.bottle_id,
       lines_needed: blocks[tallest].height() + header_height,
     }
   }

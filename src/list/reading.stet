@@ -150,7 +150,7 @@ pub proof fn opens_one_more(
   claim opens(lines + more, headings + [heading], depth)
 }
 
-// Whether a bottle's lines end with the one that has its id.
+// Whether an entry's lines end with the one that has its bottles' ids.
 pub spec fn is_body(lines: [Line]) -> Bool {
   lines.size > 0
     and lines[lines.size - 1].bottle_ids.size > 0

@@ -6,7 +6,6 @@ import ./columns { columns }
 import ./outline { Detail, Entry, Heading }
 import ./paging { Block, Kind, Line, Placed }
 import ./reading { is_body, is_heading, opens, read_from_top, repeats_truly, unbroken }
-import ./selection { Offer }
 import ./typeset
 
 const indent_per_level = 2
@@ -21,8 +20,9 @@ pub spec fn shows_price(line: Line, price: Price) -> Bool {
   line.text.bytes.ends_with(". ".bytes + typeset.price_text(price).bytes)
 }
 
-pub spec fn is_line_for(line: Line, offer: Offer) -> Bool {
-  line.bottle_ids == [offer.item.bottle_id] and shows_price(line, offer.price)
+pub spec fn is_line_for(line: Line, entry: Entry) -> Bool {
+  line.bottle_ids == entry.offers.map(offer => offer.item.bottle_id)
+    and shows_price(line, entry.offers[0].price)
 }
 
 pub spec fn all_fit(lines: [Line], width: Int) -> Bool {
@@ -33,7 +33,7 @@ pub spec fn all_fit(lines: [Line], width: Int) -> Bool {
 pub spec fn reads_as(lines: [Line], entries: [Entry]) -> Bool {
   seen = read_from_top(lines).seen
   seen.size == entries.size and every at, entry in entries {
-    is_line_for(seen[at].line, entry.offer) and seen[at].headings == entry.headings
+    is_line_for(seen[at].line, entry) and seen[at].headings == entry.headings
   }
 }
 
@@ -152,18 +152,18 @@ pub fn heading_text(heading: Heading, schema: Schema) -> Text {
 
 fn bottle_lines(entry: Entry, layout: Template, schema: Schema) -> List<Line> {
   proved require entry.headings.size <= 5
-  claim is_body(result) and is_line_for(result[result.size - 1], entry.offer)
+  claim is_body(result) and is_line_for(result[result.size - 1], entry)
   claim all_fit(result, layout.page.width)
 
   rows = typeset.with_leader(
     details_text(entry.own_details(layout), schema),
-    typeset.price_text(entry.offer.price),
+    typeset.price_text(entry.oldest().price),
     entry.headings.size * indent_per_level,
     layout.page.width,
   )
 
   var lines = rows.map(text => Line { kind: :bottle, text })
-  lines[lines.size - 1].bottle_ids = [entry.offer.item.bottle_id]
+  lines[lines.size - 1].bottle_ids = entry.offers.map(offer => offer.item.bottle_id)
   lines
 }
 

@@ -122,12 +122,8 @@ proof fn shows_entries(
   layout: Template,
 ) {
   require items.all_distinct(item => item.bottle_id), are_offers_of(offers, items, layout)
-  require identical(entries.map(entry => entry.offer), offers)
-  require every entry in entries {
-    outline.has_every_level(entry.headings, layout)
-      and every heading in entry.headings { outline.is_true_of(heading, entry.offer.item) }
-  }
-
+  require is_permutation(outline.offers_in(entries), offers)
+  require every entry in entries { outline.is_sound(entry, layout) }
   require wording.reads_as(lines, entries)
   claim is_permutation(
     lines.flat_map(line => line.bottle_ids),
