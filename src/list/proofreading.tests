@@ -42,6 +42,7 @@ data DrawnBottle {
   alcohol: Pick?,
   sold: Count,
   lacks_price_for: Customer?,
+  has_own_price: [Bool; 3],
 }
 
 data DrawnWine {
@@ -148,7 +149,7 @@ fn stock_cellar(
         size: Label(Topic.size.word(kind.size)),
         details: as_details(with_facts(Map(), own)),
         stock: 3 - kind.sold,
-        prices: prices_of(n, kind.lacks_price_for),
+        prices: kind.prices(n),
       }
 
       items.push(Item(id, bottle, wine))
@@ -156,7 +157,7 @@ fn stock_cellar(
         common,
         own + [(:name, drawn.name), (:size, kind.size), (:vintage, kind.vintage)],
       )
-      price = "{n % 1000},0{Int(layout.customer) + 1}"
+      price = "{kind.euros(n, layout.customer)},0{Int(layout.customer) + 1}"
       is_priced = kind.lacks_price_for != layout.customer
       wanted = Expected {
         id,
@@ -176,18 +177,36 @@ fn stock_cellar(
   (items, expected)
 }
 
-// The euros tell the bottles apart, and the cents tell the customers apart.
-fn prices_of(n: Int, missing: Customer?) -> Prices {
-  cents = n % 1000 * 100
+// The euros tell apart the bottles that have a price of their own.
+fn DrawnBottle.euros(self, n: Int, customer: Customer) -> Int {
+  if @has_own_price[Int(customer)] { n % 1000 } else { 999 }
+}
+
+// The cents tell the customers apart.
+fn DrawnBottle.price(self, n: Int, customer: Customer) -> cellar.Price? {
+  if @lacks_price_for == customer { return none }
+  cellar.Euros.units(@euros(n, customer) * 100 + Int(customer) + 1)
+}
+
+fn DrawnBottle.prices(self, n: Int) -> Prices {
   Prices {
-    restaurant: if missing == :restaurant { none } else { cellar.Euros.units(cents + 1) },
-    shop: if missing == :shop { none } else { cellar.Euros.units(cents + 2) },
-    private: if missing == :private { none } else { cellar.Euros.units(cents + 3) },
+    restaurant: @price(n, :restaurant),
+    shop: @price(n, :shop),
+    private: @price(n, :private),
   }
 }
 
 data SeenHeading { serial: Int, words: List<Text> }
-data SeenBottle { id: Text, page: Int, headings: List<SeenHeading>, words: List<Text>, price: Text }
+
+// `line` has the ids of all the bottles on its line.
+data SeenBottle {
+  id: Text,
+  line: List<Text>,
+  page: Int,
+  headings: List<SeenHeading>,
+  words: List<Text>,
+  price: Text,
+}
 
 fn indent_of(text: Str) -> Int { text.size - text.trim_start().size }
 
@@ -200,6 +219,13 @@ fn facts_in(text: Str) -> List<Text> {
   }
 
   facts
+}
+
+// A line starts with a vintage for each of its bottles, unless that's in a heading. The rest is
+// said of them all.
+fn said_of(place: Int, count: Int, words: [Text]) -> List<Text> {
+  if not words.any(word => Topic.vintage.words.has(word)) { return words }
+  [words[place]] + words[count..]
 }
 
 // Finds what each bottle is beneath by the indentation alone. All of that has to be on its page.
@@ -221,14 +247,18 @@ fn read_bottles(list: PriceList) -> List<SeenBottle> {
       words = facts_in(text)
       if text.ends_with("€") {
         expect depths_on_page.size == headings.size
-        [id] = lines[at - 1].bottle_ids else panic("a price is for one bottle")
-        seen.push(SeenBottle {
-          id,
-          page: page.number,
-          headings,
-          words: words[..words.size - 1],
-          price: words[words.size - 1],
-        })
+        ids = lines[at - 1].bottle_ids
+        expect not ids.is_empty()
+        for place, id in ids {
+          seen.push(SeenBottle {
+            id,
+            line: ids,
+            page: page.number,
+            headings,
+            words: said_of(place, ids.size, words[..words.size - 1]),
+            price: words[words.size - 1],
+          })
+        }
       } else if text.ends_with("(suite)") {
         expect headings[indent / 2].words == words
         depths_on_page.add(indent / 2)
@@ -291,7 +321,9 @@ fn places(facts: Map<Text, Text>, names: [Name]) -> List<Int> {
 }
 
 fn check_order(seen: [SeenBottle], expected: [Expected], layout: Template) {
-  listed = seen.map(bottle => expected_for(bottle, expected))
+  // A line stands where its first bottle would.
+  listed =
+    seen.filter(bottle => bottle.id == bottle.line[0]).map(bottle => expected_for(bottle, expected))
   positions = listed.map(
     bottle => (
       places(bottle.facts, layout.group_by + ["name"]),
@@ -301,6 +333,23 @@ fn check_order(seen: [SeenBottle], expected: [Expected], layout: Template) {
     )
   )
   expect positions.is_sorted()
+}
+
+fn belong_together(one: Expected, other: Expected, layout: Template) -> Bool {
+  if not layout.join_vintages { return one.id == other.id }
+  shared = layout.group_by + layout.describe.filter(name => name != "vintage") + ["size"]
+  one.wine_id == other.wine_id
+    and one.price == other.price
+    and shared.all(name => one.facts.get(name) == other.facts.get(name))
+}
+
+fn check_lines(seen: [SeenBottle], expected: [Expected], layout: Template) {
+  for bottle in seen {
+    wanted = expected_for(bottle, expected)
+    together = expected.filter(other => belong_together(wanted, other, layout))
+    expect bottle.line
+      == together.sorted_by(other => places(other.facts, ["vintage"])).map(other => other.id)
+  }
 }
 
 // Whether two bottles are under the same groups' headings, and their wines' say the same.
@@ -374,6 +423,7 @@ test "a printed list is true to the cellar" (
     min_stock,
     index_by: ["name", "producer", "alcohol"],
     page: PageSize { width, lines: height },
+    join_vintages: each(false, true),
   }
 
   for at, field_use in field_uses {
@@ -404,6 +454,7 @@ test "a printed list is true to the cellar" (
 
   seen = read_bottles(list)
   check_bottles(seen, expected, layout)
+  check_lines(seen, expected, layout)
   check_order(seen, expected, layout)
   check_index(list, seen, expected, layout)
   check_look_alike(list, seen, expected)
