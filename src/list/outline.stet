@@ -48,9 +48,11 @@ spec fn mentions(heading: Heading, name: Text) -> Bool {
 pub spec fn offers_in(found: [Entry]) -> [Offer] { found.flat_map(entry => entry.offers) }
 
 pub spec fn is_sound(entry: Entry, layout: Template) -> Bool {
-  has_every_level(entry.headings, layout) and every offer in entry.offers {
-    every heading in entry.headings { is_true_of(heading, offer.item) }
-  }
+  has_every_level(entry.headings, layout)
+    and joining.may_share_a_line(entry.offers, layout)
+    and every offer in entry.offers {
+      every heading in entry.headings { is_true_of(heading, offer.item) }
+    }
 }
 
 // The offers have to be sorted, or a group would be split in two.
@@ -76,7 +78,10 @@ fn entries_beneath(above: [Frozen<Heading>], offers: [Offer], layout: Template) 
 
   depth = above.size
   if depth > layout.group_by.size {
-    return joining.lines(offers, layout).map(line => Entry { offers: line, headings: above })
+    lines = joining.lines(offers, layout)
+    beneath = lines.map(line => Entry { offers: line, headings: above })
+    proof flat_map_same(beneath, entry => entry.offers, lines, line => line)
+    return beneath
   }
 
   var found = List<Entry>()
@@ -113,9 +118,22 @@ fn shared_details(names: [Name], group: [Offer]) -> List<Detail> {
 // Vintage and size are shown even if the template doesn't name them.
 pub fn Entry.own_details(self, layout: Template) -> List<Detail> {
   // Each detail that the template describes is on this line, unless it's in a heading.
-  claim every name in layout.describe {
-    if @oldest().item.values.has(name) {
-      result.any(detail => detail.name == name) or @headings.any(heading => mentions(heading, name))
+  claim if joining.may_share_a_line(@offers, layout) {
+    every offer in @offers {
+      every name in layout.describe {
+        if offer.item.values.get(name) is some(value) {
+          result.any(detail => detail.name == name and detail.value == value)
+            or @headings.any(heading => mentions(heading, name))
+        }
+      }
+    }
+  }
+
+  // Only a vintage is said of some of its bottles and not all.
+  claim if joining.may_share_a_line(@offers, layout) {
+    every detail in result {
+      detail.name == "vintage"
+        or every offer in @offers { offer.item.values.get(detail.name) == detail.value }
     }
   }
 
@@ -123,15 +141,36 @@ pub fn Entry.own_details(self, layout: Template) -> List<Detail> {
     any offer in @offers { offer.item.values.get(detail.name) == detail.value }
   }
 
-  vintage = unstated(["vintage"], @headings)
   common: List<Name> = ["size"] + layout.describe.filter(name => name is not "vintage" | "size")
-  @offers.flat_map(offer => details_of(offer.item, vintage))
-    + details_of(@oldest().item, unstated(common, @headings))
+  @vintages() + details_of(@oldest().item, unstated(common, @headings))
+}
+
+fn Entry.vintages(self) -> List<Detail> {
+  claim @headings.any(heading => mentions(heading, "vintage")) or every offer in @offers {
+    if offer.item.values.get("vintage") is some(value) {
+      result.any(detail => detail.name == "vintage" and detail.value == value)
+    }
+  }
+
+  claim every detail in result {
+    detail.name == "vintage"
+      and any offer in @offers { offer.item.values.get("vintage") == detail.value }
+  }
+
+  if @headings.any(heading => heading.states("vintage")) { return [] }
+  @offers.filter_map(offer => Detail {
+    name: "vintage",
+    value: try offer.item.values.get("vintage"),
+  })
 }
 
 fn details_of(item: Item, names: [Name]) -> List<Detail> {
   claim every name in names {
     if item.values.has(name) { result.any(detail => detail.name == name) }
+  }
+
+  claim every detail in result {
+    item.values.get(detail.name) == detail.value and any name in names { name == detail.name }
   }
 
   names.filter_map(name => Detail { name, value: try item.values.get(name) })

@@ -4,6 +4,7 @@ import /src/field { Schema }
 import /src/template { Customer, PageSize, Template }
 import ./columns { columns }
 import ./index { IndexEntry }
+import ./joining
 import ./look_alike
 import ./ordering
 import ./outline { Entry }
@@ -55,6 +56,19 @@ spec fn reads_truly(lines: [Line], items: [Item], layout: Template) -> Bool {
   }
 }
 
+// Whether a line has several bottles only if the template asks for that, and then only those of one
+// wine, size, description and price.
+spec fn is_fairly_shared(line: Line, items: [Item], layout: Template) -> Bool {
+  (layout.join_vintages or line.bottle_ids.size <= 1) and every one in items {
+    every other in items {
+      if line.bottle_ids.has(one.bottle_id) and line.bottle_ids.has(other.bottle_id) {
+        joining.are_alike(one, other, layout)
+          and selection.price_meant(one, layout) == selection.price_meant(other, layout)
+      }
+    }
+  }
+}
+
 // Whether an index cites just the pages on which each term has a bottle.
 spec fn is_exact(
   entries: [IndexEntry],
@@ -99,6 +113,10 @@ pub fn make(items: [Item], layout: Template, schema: Schema) -> PriceList {
       lines_of(result.pages).flat_map(line => line.bottle_ids),
       items.filter(item => selection.qualifies(item, layout)).map(item => item.bottle_id),
     )
+  }
+
+  claim if succeeds {
+    every line in lines_of(result.pages) { is_fairly_shared(line, items, layout) }
   }
 
   // It reads truly from cover to cover, and so does any page on its own.

@@ -8,6 +8,12 @@ spec fn are_offers_of(offers: [Offer], items: [Item], layout: Template) -> Bool 
   ) and every offer in offers { selection.price_meant(offer.item, layout) == offer.price }
 }
 
+spec fn is_offer_of(offer: Offer, items: [Item], layout: Template) -> Bool {
+  selection.price_meant(offer.item, layout) == offer.price and every item in items {
+    if item.bottle_id == offer.item.bottle_id { identical(item, offer.item) }
+  }
+}
+
 spec fn is_numbered(sheet: NumberedPage, page: Page, number: Int, width: Int) -> Bool {
   sheet.number == number
     and adds_header(sheet, page)
@@ -114,6 +120,16 @@ proof fn offered_item(offers: [Offer], items: [Item], layout: Template) {
   }
 }
 
+proof fn shows_entry(seen: Sighting, entry: Entry, items: [Item], layout: Template) {
+  require wording.is_line_for(seen.line, entry), seen.headings == entry.headings
+  require outline.is_sound(entry, layout)
+  require every offer in entry.offers { is_offer_of(offer, items, layout) }
+  claim is_fairly_shared(seen.line, items, layout)
+  claim every item in items {
+    if seen.line.bottle_ids.has(item.bottle_id) { is_true_to(seen, item, layout) }
+  }
+}
+
 proof fn shows_entries(
   lines: [Line],
   entries: [Entry],
@@ -130,6 +146,7 @@ proof fn shows_entries(
     items.filter(item => selection.qualifies(item, layout)).map(item => item.bottle_id),
   )
   claim reads_truly(lines, items, layout)
+  claim every line in lines { is_fairly_shared(line, items, layout) }
   claim every line in lines {
     every id in line.bottle_ids {
       any offer in offers { offer.item.bottle_id == id }
@@ -138,11 +155,61 @@ proof fn shows_entries(
 
   sees_each_price(lines)
   offered_item(offers, items, layout)
-  offered = offers.map(offer => offer.item)
-  prove lines.flat_map(line => line.bottle_ids) == offered.map(item => item.bottle_id)
+  listed = outline.offers_in(entries)
+  prove lines.flat_map(line => line.bottle_ids)
+      == listed.map(offer => offer.item).map(item => item.bottle_id) by {
+    sees_each_id(read_from_top(lines).seen, entries)
+  }
+
+  permutation_map(listed, offers, offer => offer.item)
+  permutation_map(listed, offers, offer => offer.item.bottle_id)
+  prove is_permutation(
+    lines.flat_map(line => line.bottle_ids),
+    offers.map(offer => offer.item.bottle_id),
+  )
+  prints_only_offers(lines, offers)
+  permutation_all(listed, offers, offer => is_offer_of(offer, items, layout))
+  prove every entry in entries {
+    every offer in entry.offers { is_offer_of(offer, items, layout) }
+  }
+
   prove every at, seen in read_from_top(lines).seen {
-    seen.line.bottle_ids == [offers[at].item.bottle_id]
-      and is_true_to(seen, offers[at].item, layout)
+    is_fairly_shared(seen.line, items, layout) and every item in items {
+      if seen.line.bottle_ids.has(item.bottle_id) { is_true_to(seen, item, layout) }
+    }
+  } by {
+    shows_entry(seen, entries[at], items, layout)
+  }
+}
+
+proof fn prints_only_offers(lines: [Line], offers: [Offer]) {
+  spec printed = lines.flat_map(line => line.bottle_ids)
+
+  require is_permutation(printed, offers.map(offer => offer.item.bottle_id))
+
+  claim every line in lines {
+    every id in line.bottle_ids {
+      any offer in offers { offer.item.bottle_id == id }
+    }
+  }
+
+  prove every line in lines {
+    every id in line.bottle_ids { printed.has(id) }
+  }
+}
+
+proof fn sees_each_id(sightings: [Sighting], entries: [Entry]) {
+  require sightings.size == entries.size
+  require every at, entry in entries {
+    sightings[at].line.bottle_ids == entry.offers.map(offer => offer.item.bottle_id)
+  }
+
+  claim sightings.flat_map(seen => seen.line.bottle_ids)
+    == outline.offers_in(entries).map(offer => offer.item.bottle_id)
+  decreases entries.size
+
+  if entries.size > 0 {
+    sees_each_id(sightings[..entries.size - 1], entries[..entries.size - 1])
   }
 }
 
