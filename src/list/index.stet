@@ -77,6 +77,7 @@ pub fn entries(
 
   var terms_by_page = List<List<Text>>()
   for done, page in pages {
+    // Each page so far has just the terms of the bottles that are on it.
     invariant terms_by_page.size == done and every at, terms in terms_by_page {
       every term: Text {
         terms.has(term) == is_on(pages[at].lines, term, items, layout, schema)

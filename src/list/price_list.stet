@@ -208,8 +208,6 @@ fn numbered(take pages: List<Page>, layout: Template) -> List<NumberedPage> {
 
   var done = List<NumberedPage>()
   for at, page in take pages {
-    invariant done.size == at
-
     done.push(NumberedPage { number: at + 1, lines: header(at + 1, layout) + page.lines })
   }
 

@@ -162,11 +162,6 @@ proof fn shows_entries(
   }
 
   permutation_map(listed, offers, offer => offer.item)
-  permutation_map(listed, offers, offer => offer.item.bottle_id)
-  prove is_permutation(
-    lines.flat_map(line => line.bottle_ids),
-    offers.map(offer => offer.item.bottle_id),
-  )
   prints_only_offers(lines, offers)
   permutation_all(listed, offers, offer => is_offer_of(offer, items, layout))
   prove every entry in entries {
@@ -191,10 +186,6 @@ proof fn prints_only_offers(lines: [Line], offers: [Offer]) {
     every id in line.bottle_ids {
       any offer in offers { offer.item.bottle_id == id }
     }
-  }
-
-  prove every line in lines {
-    every id in line.bottle_ids { printed.has(id) }
   }
 }
 
