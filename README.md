@@ -62,6 +62,19 @@ Index
   Vouvray : 1
 ```
 
+## Vintages at one price on one line
+
+Give a template `"join_vintages":true`, and a wine's bottles share a line if they have the same size, and the same price for that customer:
+
+```text
+Vouvray
+  2019, 2021, NM, 75 cl ........ 26,50 €
+  2020, 75 cl .................. 28,00 €
+  2020, Magnum ................. 58,00 €
+```
+
+Bottles stay apart if they're in different groups, or differ in a described detail other than the vintage, since one line couldn't be true of both. So to join a 12,5° and a 13°, leave that field out of `describe`.
+
 ## A price rise in a spreadsheet
 
 Go on from the first list, and fetch the cellar:
@@ -121,14 +134,15 @@ A `PATCH` keeps what it leaves out, and a null removes a price, a detail or a vi
 | `describe` | Up to 10 other fields. Each is printed in the highest heading that it's true of, or else on the bottle's line | None |
 | `index_by` | Up to 4 fields, whose values make the index | `["name"]` |
 | `page` | Its `width` (40 to 200) and `lines` (6 to 500) | 72 and 60 |
+| `join_vintages` | Whether a wine's vintages of one size and price share a line | `false` |
 
-**A list's JSON** has its `customer`, its `pages`, an `index` of each `term` with its `pages`, and `unpriced`: the ids of bottles that were left off only because they have no price for that customer. A page has a `number` and `lines`. A line has `text` and a `kind` (`title`, `blank`, `heading`, `wine`, `bottle` or `index`), and one with a price has a `bottle_id`.
+**A list's JSON** has its `customer`, its `pages`, an `index` of each `term` with its `pages`, and `unpriced`: the ids of bottles that were left off only because they have no price for that customer. A page has a `number` and `lines`. A line has `text` and a `kind` (`title`, `blank`, `heading`, `wine`, `bottle` or `index`), and one with a price has `bottle_ids`, in the order of their vintages, and the first of them as its `bottle_id`.
 
 **`look_alike`**, also in the JSON, warns of wines that a customer couldn't tell apart. It's a list of lists of wine ids, both in the list's order. Each has two or more wines whose headings have the same text, details included, in one innermost group, or in the whole list if it has no groups. To tell them apart, describe or group by a field in which they differ.
 
 **A list's text** goes to customers, so it has no warnings. Its reply has two headers instead: `unpriced-bottles` counts `unpriced`, and `look-alike-wines` counts the different ids in `look_alike`.
 
-**A page has to have room for any bottle:** the two title lines, all of its headings as they'd print at the top of a page, with "(suite)" on those that began earlier, and its own lines. That holds whether or not a page would start there. Otherwise the reply is 422 `page_too_short`, with the `bottle_id` that needs most (the first in the list, on a tie) and its `lines_needed`. Above 500, the message says to widen the page or print fewer details.
+**A page has to have room for any bottle:** the two title lines, all of its headings as they'd print at the top of a page, with "(suite)" on those that began earlier, and its own lines. That holds whether or not a page would start there. Otherwise the reply is 422 `page_too_short`, with the `bottle_id` that needs most (the first in the list, on a tie) and its `lines_needed`. A shared line counts as its oldest bottle's. Above 500, the message says to widen the page or print fewer details.
 
 **A sheet** has a row for each bottle. Its columns are `id`, `stamp`, `name`, `vintage`, `size`, `stock`, `price.restaurant`, `price.shop` and `price.private`, then `wine.F` and `bottle.F` for each field F. Text that a spreadsheet would run or alter has a leading ', which reading removes.
 - A sheet that's sent may have up to 16 MB, so send a larger one with fewer columns or in parts. It's saved whole or not at all, and never removes a wine or a bottle.
@@ -157,15 +171,17 @@ A cellar may have 30 fields of its own, 100 templates, 20,000 wines and 20,000 k
 **Proved of every finished list,** by the claims of `make` in src/list/price_list.stet:
 - Each bottle that has the stock, passes the filters and has a price for the customer is on the list once, and no other is.
 - Its line ends with that customer's price.
+- Bottles share a line only if the template has `join_vintages`, and they have the same wine, size, price for that customer and described details, vintage aside.
 - The bottles reported as `unpriced` are those that lack only that price.
 - Someone who reads down to that line, from the top of its own page or from the start of the list, finds it under a heading for each field that's grouped by and one for its wine. All that those headings hold is true of it.
 - No page has too many lines, has a line that's too wide, or ends on a heading.
 - Its `index` has each term once, and cites exactly the pages that have a bottle with that term, by the number that's printed on them.
-- A list is refused just when some bottle's lines and all of its headings, as they're wrapped for the top of a page, are taller than a page allows. The refusal has the first of the tallest, and its height.
+- A list is refused just when some bottle's lines, shared or not, and all of its headings, as they're wrapped for the top of a page, are taller than a page allows. The refusal has the first of the tallest, and its height.
 
 **Proved of single steps:**
 - The bottles that a list is made from are all the stored ones, each with its own details and then its wine's.
-- Each described detail is in one of a bottle's headings, or is kept for its own line.
+- Each described detail is in one of a bottle's headings, or is kept for its line. All that's kept for a shared line, apart from the vintages, is true of each of its bottles.
+- Given the bottles under one wine's heading, and `join_vintages`, any two that may share a line do. That a wine's bottles in a group are under one heading is only tested.
 - Given each listed wine's groups and the text of its heading, any two wines that share both are reported together, and no others are. Working out those groups and texts, and the order of `look_alike`, are only tested.
 - A range in the index, such as 5-7, covers just the pages that are cited.
 
@@ -185,7 +201,7 @@ A cellar may have 30 fields of its own, 100 templates, 20,000 wines and 20,000 k
 
 **Checked at run time:** the quotas, on every change.
 
-**Only tested:** the order of a list and of its index; that a group and a wine's vintages stay together; that details rise as high as they can; that no other field is printed; a refusal's message; the text's two headers; that the routes save what was sent, pick the named template, and send the list or its refusal as JSON and as text; that a field in use can't be removed; signing in, and who may manage staff; that a start finds the named account, removes the chosen ones before it answers, and never brings them back; simultaneous sales, retries and surviving a crash.
+**Only tested:** the order of a list and of its index; that a shared line has all of its vintages, oldest first, and that its `bottle_id` and a refusal name the oldest; that a template without `join_vintages` prints the same text as before; that a group and a wine's vintages stay together; that details rise as high as they can; that no other field is printed; a refusal's message; the text's two headers; that the routes save what was sent, pick the named template, and send the list or its refusal as JSON and as text; that a field in use can't be removed; signing in, and who may manage staff; that a start finds the named account, removes the chosen ones before it answers, and never brings them back; simultaneous sales, retries and surviving a crash.
 
 **Only tested, of sheets:** what a fetched one holds, and its marks; that an unedited one changes nothing; how cells are read, and that what's read is what's saved; which rows are faulty, and the counts; previews and retries; and that one is saved whole through crashes and beside other requests. Generated sheets are held against a plain model of the rules. None has been opened in a real spreadsheet.
 
