@@ -170,39 +170,47 @@ A cellar may have 30 fields of its own, 100 templates, 20,000 wines and 20,000 k
 
 **Proved of every finished list,** by the claims of `make` in src/list/price_list.stet:
 - Each bottle that has the stock, passes the filters and has a price for the customer is on the list once, and no other is.
-- Its line ends with that customer's price.
+- A bottle's line ends with that customer's price.
 - Bottles share a line only if the template has `join_vintages`, and they have the same wine, size, price for that customer and described details, vintage aside.
-- The bottles reported as `unpriced` are those that lack only that price.
-- Someone who reads down to that line, from the top of its own page or from the start of the list, finds it under a heading for each field that's grouped by and one for its wine. All that those headings hold is true of it.
+- `unpriced` has just the bottles that would be listed if they had that price.
+- Each bottle is under a heading for each field that's grouped by, and one for its wine. They're all on its own page, and all that they hold is true of it.
 - No page has too many lines, has a line that's too wide, or ends on a heading.
-- Its `index` has each term once, and cites exactly the pages that have a bottle with that term, by the number that's printed on them.
-- A list is refused just when some bottle's lines, shared or not, and all of its headings, as they're wrapped for the top of a page, are taller than a page allows. The refusal has the first of the tallest, and its height.
+- The `index` has each term once, and cites exactly the pages that have a bottle with that term, by the number that's printed on them.
+- A list is refused just when some bottle's wrapped lines and headings are too tall for a page. The refusal gives the first of the tallest, and its height.
 
-**Proved of single steps:**
-- The bottles that a list is made from are all the stored ones, each with its own details and then its wine's.
+**Proved of single steps in making a list:**
+- A list is made from all of the stored bottles. Each has its wine's details, unless it has its own.
 - Each described detail is in one of a bottle's headings, or is kept for its line. All that's kept for a shared line, apart from the vintages, is true of each of its bottles.
-- Given the bottles under one wine's heading, and `join_vintages`, any two that may share a line do. That a wine's bottles in a group are under one heading is only tested.
-- Given each listed wine's groups and the text of its heading, any two wines that share both are reported together, and no others are. Working out those groups and texts, and the order of `look_alike`, are only tested.
+- With `join_vintages`, any two bottles under one wine's heading that may share a line do.
+- Any two wines with the same groups and the same heading are reported together in `look_alike`, and no others are. Working out those groups and headings is only tested.
 - A range in the index, such as 5-7, covers just the pages that are cited.
 
 **Proved of the server:**
 - Every route needs a caller who's signed in, except for logging in and the health check.
 - No route lets anyone but the owner change a field or a template, or leaves a bottle without its wine. Both are also checked on every change.
-- Given the account that `OWNER_NAME` names, the accounts that are chosen for removal are all the other owners' if it's an owner's, and otherwise none.
-- The step that saves a sale or a delivery changes that bottle's stock by exactly the amount that it's given, and no price or other bottle. It refuses just when there's no such bottle, or the stock would be below 0 or above 1,000,000.
-- The step that reads a sheet's row with an id takes it only if its stamp is the one for that bottle's and wine's present values, stock aside. It changes the stock only if the stamp has the present stock too. That different values get different stamps rests on SHA-256, and that a stamp covers every value is only tested.
-- The step that checks and saves a sheet removes no wine or bottle, and changes nothing if it finds a faulty row.
+- If `OWNER_NAME` names an owner's account, every other owner is chosen for removal, and no staff are. If it names a staff member's, nobody is. Making or finding that account, and removing the others for good before any request, are only tested.
+- A sale or a delivery changes that bottle's stock by exactly its amount, and no price or other bottle. It's refused just when there's no such bottle, or the stock would be below 0 or above 1,000,000. That's proved of the step that saves it. That it counts once, through retries, crashes and other sales, is only tested.
+- A sheet's row with an id is taken only if its stamp matches the bottle and its wine, stock aside. It changes the stock only if the stamp has the present stock too. That a stamp covers every value, and is held against the right bottle as it is now, is only tested. That different values get different stamps rests on SHA-256.
+- A sheet removes no wine or bottle, and changes nothing if a faulty row is found. Finding the faulty rows is only tested.
 
 **Where the proofs stop:**
-- They say which heading each line stands for, and which price or term is written. The words and digits themselves are only tested: how a heading, a bottle's details and a price are written, that wrapping loses none of them, and that the printed index says what `index` does.
-- They take two values for the same only if they're spelled the same. That look-alikes, such as d'Or and d’Or, are given one spelling is only tested, so filters, groups and the index rely on those tests.
-- Width is proved as the sum of a line's words and spaces (src/list/columns.stet). That this is the width that the Unicode library gives the whole line is only tested.
-- They cover the lists that are returned, and don't rule out a panic or running out of memory. They take the store and the HTTP library on trust.
+- They don't read the printed words. They know which bottles or heading a line stands for, and which price or term it was given. So it's only tested that a line prints each of its bottles' vintages, that headings, details and prices are written correctly, and that the printed index says what `index` does.
+- They take lines as the program wraps them. It's only tested that wrapping loses no word and wastes no line, so that a refusal asks for no more lines than it needs.
+- To the proofs, two values are the same only if they're spelled the same. Filters, groups, the index and `look_alike` rely on the tidying that makes d’Or into d'Or, which is only tested. It doesn't make Cœur into Coeur, or a dash (–) into a hyphen.
+- A line's width is proved as the sum of its words' and spaces' widths (src/list/columns.stet). That this is the width that the Unicode library gives the whole line is only tested.
+- They don't rule out a panic or running out of memory, and they take the store and the HTTP library on trust.
 
 **Checked at run time:** the quotas, on every change.
 
-**Only tested:** the order of a list and of its index; that a shared line has all of its vintages, oldest first, and that its `bottle_id` and a refusal name the oldest; that a template without `join_vintages` prints the same text as before; that a group and a wine's vintages stay together; that details rise as high as they can; that no other field is printed; a refusal's message; the text's two headers; that the routes save what was sent, pick the named template, and send the list or its refusal as JSON and as text; that a field in use can't be removed; signing in, and who may manage staff; that a start finds the named account, removes the chosen ones before it answers, and never brings them back; simultaneous sales, retries and surviving a crash.
+**Only tested,** besides what's named above:
+- The order of a list, of a shared line's vintages, of the index and of `look_alike`. That a shared line's `bottle_id`, and a refusal, name its oldest bottle.
+- That a group stays together, that a wine's bottles in it are under one heading, and that details rise as high as they can.
+- That a list prints no field that its template didn't ask for, such as a cost or a supplier.
+- That a template without `join_vintages` prints the same text as before that setting existed.
+- That the routes save what was sent, pick the named template, and send the list or its refusal, with the right message and headers.
+- That a field in use can't be removed.
+- Signing in, and who may manage staff.
+- What a fetched sheet holds, with its leading ' marks, and that sending it back unedited changes nothing.
+- How a sent sheet's cells are read, that what's read is what's saved, and its counts, previews and retries. That it's saved whole, through crashes and beside other requests.
 
-**Only tested, of sheets:** what a fetched one holds, and its marks; that an unedited one changes nothing; how cells are read, and that what's read is what's saved; which rows are faulty, and the counts; previews and retries; and that one is saved whole through crashes and beside other requests. Generated sheets are held against a plain model of the rules. None has been opened in a real spreadsheet.
-
-One test reads generated lists back from their printed text and holds them against the cellar, with filters, numbers and the owner's orderings. Another holds each customer's list against a plain record of what staff did, on a simulated server. The largest cellar is run through the real one.
+One test reads generated lists back from their printed text and holds them against the cellar, with filters, numbers and the owner's orderings. Another holds each customer's list against a plain record of what staff did, on a simulated server. The largest cellar is run through the real one. Generated sheets are held against a plain model of the rules, but none has been opened in a real spreadsheet.
