@@ -1,5 +1,32 @@
 # Reviews
 
+## 2027-01-08, second review, of commit 97ea128
+
+No new bug. The first review's bug, in replacing the owner, is still there.
+
+### What was tried
+All of it went through the built server, and looked where the first review hadn't.
+- **Sheets.** 4,000 random sheets, with rows and columns left out or shuffled, and with sales and edits since the fetch, matched a model written for this review. Each preview got the real reply, as did those over a quota. Also vintages that swap places, unclosed quotes, other encodings, and one key for two sheets or two callers.
+- **No room to save,** by a limit on file size. Sheets, a sale and a login got 507. Once there was room, the retried sheets and sales counted once, and survived a kill.
+- **Little memory,** from 48 MB to 2 GB, and a restart of a server that had been filled. It never crashed or saved part of a sheet, and sales went on beside lists.
+- **Changes during a job.** Fields and templates were defined and removed for 40 s beside lists, 102 sheets and 5,204 deliveries, none of which was lost. An upload was refused if it was cut off, or if its sender logged out, changed password or was removed meanwhile.
+- **Data.** 14 copies of the folder, taken while it was busy, each opened with whole sheets and every earlier delivery. With its folder replaced, the server refused writes. The release before `join_vintages` refused the newer data, and left it whole.
+- **Owners.** Odd names, a short or missing password followed by a good one, and an owner who removes themselves.
+- **Text and size.** The order of Œ, ß and other letters, paging through 20,000 wines, 30 fields of 1,000 choices, and other routes on the largest cellar.
+
+Not tried: a real spreadsheet, a disk that's really full, and a server that runs for days.
+
+### For the owner to decide
+These are besides the first review's ten. All were seen, apart from what a spreadsheet would do in 3.
+1. **Describing the size or the vintage can hide a `look_alike` warning.** Two producers each have a Meursault 2019 in 75 cl, at 85 € and 18 €, and the first has a Magnum too. With `"describe":["size"]`, as in the ticket's case 5, the headings are "Meursault" and "Meursault — 75 cl". They differ, so nothing is reported, though a customer sees one bottle at two prices. The same happens with `vintage`, or with a detail that one bottle overrides.
+2. **A sheet can rename bottles that aren't in it.** Chablis has a 2019 and a 2020. Send just the 2019's row, with the name "Chablis Grand Cru", and the 2020 becomes a Grand Cru too. The only sign is `wines_changed` 1. Had both rows been sent, it would have got `disagrees`.
+3. **A formula after a comma isn't marked or quoted.** Staff can name a wine `X,=1+1,`, and the sheet has it just so. A CSV reader that splits at commas gives `=1+1` a cell of its own, which a spreadsheet would run. It's safe if only semicolons split.
+4. **Sorting a sheet without its `id` and `stamp` columns can swap wines.** With one bottle each of Chablis and Aligoté, that gets 200, and the Chablis's id then stands for the Aligoté. A till that sells by id would take stock from the wrong wine.
+5. **Changing only `OWNER_PASSWORD` does nothing, and the log doesn't say so.** The old password and its tokens still work. README.md says that, but it's the first thing that someone would try after a theft.
+6. **Sizes are free text until the owner makes them a `choice`.** One wine's 2019 can be listed in "75 cl", "75cl" and "75 CL", at three prices, with no warning.
+7. **A server that's too small for a list may answer 503, where README.md says 507.** With `STET_MEMORY=128M` and 20,000 bottles, an idle server said `Retry-After: 1` on every try, so a client that obeys would never stop. That reply is the server library's.
+8. **Two limits show only on cellars that no merchant is likely to have.** If every value is one word of 200 bytes, a list took 15 s at width 40 and 25 s at width 200, where README.md gives ten for the longest. And `GET /wines/:id/bottles` has no pages, and got 507 for one wine with 20,000 such bottles.
+
 ## 2027-01-08, of commit 1706cf0
 
 One bug, in replacing the owner. None in the lists, the stock or the sheets.
