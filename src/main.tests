@@ -1356,6 +1356,65 @@ test "whatever fails, a sheet is saved whole or not at all, and a retry saves it
   })
 }
 
+// A cellar with one wine, from the Loire, whose bottle `a` is sold out.
+data Loire { owner: TestClient, wine: Text, a: Text }
+
+fn define_producer_and_region(owner: TestClient) {
+  for name in ["producer", "region"] { expect owner.put("/fields/{name}", `{}`).status() == 200 }
+}
+
+fn open_loire() -> Loire {
+  owner = log_in("owner")
+  define_producer_and_region(owner)
+  wine = create(owner, "/wines", `{"name":"Vouvray","details":{"region":"Loire"}}`)
+  a = create(owner, "/wines/{wine}/bottles", `{"vintage":2019,"size":"75 cl","prices":{"shop":20}}`)
+  Loire { owner, wine, a }
+}
+
+fn set_stock(client: TestClient, id: Str, stock: Int) {
+  expect client.patch("/bottles/{id}", json.object().put("stock", stock).finish()).status() == 200
+}
+
+test "a sheet that's sent again doesn't bring back the bottles that were sold" {
+  with_server(() => {
+    Loire { owner, a, .. } = open_loire()
+    var grid = fetch_grid(owner)
+    grid.set(2, "stock", "12")
+    expect send_grid(owner, grid) == ["bottles_changed 1"]
+    sell(owner, a, 12)
+    kill()
+    start([])
+
+    grid.set(2, "price.shop", "22")
+    for query in ["?preview=true", ""] {
+      expect summary(send_sheet(owner, grid.text(), query)) == ["2 stale stock"]
+      expect stock_of(owner, a) == 0 and shop_price(owner, a) == "20.00"
+    }
+
+    grid.set(2, "stock", "0")
+    expect send_grid(owner, grid) == ["bottles_changed 1"]
+    expect stock_of(owner, a) == 0 and shop_price(owner, a) == "22.00"
+  })
+}
+
+test "a stock that has come back has changed, and one that a request left alone hasn't" {
+  with_server(() => {
+    Loire { owner, a, .. } = open_loire()
+    var grid = fetch_grid(owner)
+    sell(owner, a, -6)
+    set_stock(owner, a, 0)
+    grid.set(2, "stock", "12")
+    expect send_grid(owner, grid) == ["2 stale stock"]
+
+    grid = fetch_grid(owner)
+    grid.set(2, "stock", "12")
+    expect summary(send_sheet(owner, grid.text(), "?preview=true")) == ["bottles_changed 1"]
+    set_stock(owner, a, 0)
+    expect sell_one(owner, a, 0).status() == 409
+    expect send_grid(owner, grid) == ["bottles_changed 1"] and stock_of(owner, a) == 12
+  })
+}
+
 // The next two tests find each route by themselves, including any that's added later.
 fn set_up_team(name: Str) -> access_test.Customer {
   owner = open_cellar()
