@@ -1415,6 +1415,68 @@ test "a stock that has come back has changed, and one that a request left alone 
   })
 }
 
+// Stocks are small, so that they often come back to a figure.
+type SmallStock = Int where 0 <= it <= 1
+
+type StockStep =
+  | by_movement(SmallStock)
+  | by_patch(SmallStock)
+  | by_sheet(SmallStock)
+  | oversell
+  | reprice_and_undo
+  | crash
+
+fn with_stock(take grid: Grid, stock: Int) -> Grid {
+  grid.set(2, "stock", "{stock}")
+  grid
+}
+
+test "a sheet may set a stock just if nothing has changed it since the fetch" (
+  steps: [StockStep; 12],
+) {
+  with_server(() => {
+    Loire { owner, wine, a } = open_loire()
+    other = offer_to_shops(owner, wine, 2020, 20)
+
+    // The stock after each step, and the sheet that was fetched then.
+    var stocks: List<Int> = [0], sheets: List<Grid> = [fetch_grid(owner)]
+    for at, step in steps {
+      match step {
+        :by_movement(stock) => sell(owner, a, stocks[at] - stock)
+        :by_patch(stock) => set_stock(owner, a, stock)
+        :by_sheet(stock) => {
+          expect send_sheet(owner, with_stock(sheets[at], stock).text()).status() == 200
+        }
+        :oversell => expect owner.post("/bottles/{a}/stock", `{"change":-3}`).status() == 409
+        :reprice_and_undo => {
+          expect owner.patch("/bottles/{a}", `{"prices":{"shop":21}}`).status() == 200
+          expect send_grid(owner, repriced(owner, 20)) == ["bottles_changed 1"]
+        }
+        :crash => {
+          power_loss()
+          start([])
+        }
+      }
+
+      sell(owner, other, -1)
+      stocks.push(match step {
+        :by_movement(stock) | :by_patch(stock) | :by_sheet(stock) => stock
+        else => stocks[at]
+      })
+
+      sheets.push(fetch_grid(owner))
+      for fetched_at, grid in sheets {
+        has_changed = stocks[fetched_at..].any(stock => stock != stocks[fetched_at])
+        expect summary(send_sheet(owner, with_stock(grid, 12).text(), "?preview=true"))
+          == [if has_changed { "2 stale stock" } else { "bottles_changed 1" }]
+        expect send_grid(owner, grid).is_empty()
+      }
+
+      expect stock_of(owner, a) == stocks[at + 1]
+    }
+  })
+}
+
 // The next two tests find each route by themselves, including any that's added later.
 fn set_up_team(name: Str) -> access_test.Customer {
   owner = open_cellar()

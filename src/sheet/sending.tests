@@ -72,8 +72,9 @@ type Few = Int where 0 <= it <= 2
 type Slot = Int where 0 <= it <= 3
 type Part = name | producer | vintage | price | stock
 
-// One bottle. `wine` tells its wine from the others.
-data Plain { wine: Int, values: [Int; 5] }
+// One bottle. `wine` tells its wine from the others, and `has_moved` says whether its stock has
+// ever changed.
+data Plain { wine: Int, values: [Int; 5], has_moved: Bool = false }
 
 fn Plain.get(self, part: Part) -> Int { @values[Int(part)] }
 
@@ -90,6 +91,7 @@ fn opening() -> List<Plain> {
 
 // A wine's value is set for all of its bottles.
 fn set(edit model: List<Plain>, slot: Int, part: Part, value: Int) {
+  if part is :stock and value != model[slot].get(:stock) { model[slot].has_moved = true }
   wine = model[slot].wine
   for at in 0..model.size {
     if at == slot or (part is :name | :producer and model[at].wine == wine) {
@@ -172,7 +174,7 @@ fn expected(rows: [Sent], fetched: [Plain], now: [Plain]) -> List<Plain>? {
     }
 
     if row.values[4] != fetched[slot].get(:stock) {
-      if now[slot].get(:stock) != fetched[slot].get(:stock) { return none }
+      if now[slot].has_moved { return none }
       set(edit after, slot, :stock, row.values[4])
     }
   }
