@@ -17,7 +17,7 @@
 11. A list never prints a field that its template didn't ask for, apart from the name, vintage and size.
 12. A sheet is saved whole or not at all, even through a crash, and no list shows part of one.
 13. A fetched sheet that's sent back unedited changes nothing, whatever its values.
-14. A sheet never overwrites a price, a detail or a stock that has come to differ since it was fetched.
+14. A sheet never overwrites a price or a detail that has come to differ since it was fetched. It never sets a stock that has changed since then, even one that has changed back.
 15. A sheet never removes a wine or a bottle.
 16. Bottles share a line only if they're of one wine and one size, and have the same price for that customer.
 17. A template without `join_vintages` gives each bottle its own line, and prints the text that it did before that setting existed.

@@ -13,6 +13,8 @@ The first start makes the owner's account. `HOST` and `PORT` (127.0.0.1:8080) sa
 
 Back that folder up before you install a new release, since an older one may no longer read it. If a new one won't start because two bottles share a key, they were entered with two spellings of one size. Its log names them, and you can remove one with the older release.
 
+Fetch new sheets after you upgrade from a release that didn't count changes of stock. Every row of a sheet that was fetched from it is `stale`.
+
 ### If the owner's password is lost or stolen
 
 Restart with an `OWNER_NAME` that no owner has ever had and no staff member has, and a new `OWNER_PASSWORD`. Before it answers any request, the server makes that account and removes every other owner's, so their passwords and tokens stop working. Staff, their sessions and the cellar stay as they are.
@@ -158,7 +160,7 @@ A quota gives 409. Other faults give 422 `bad_sheet`, whose `problems` has the f
 | `bad_column` | An unknown or repeated column |
 | `bad_value` | A value that the column doesn't take, or a missing name, size or stock |
 | `not_found` | No bottle has that id |
-| `stale` | The stamp is missing or another row's, or the bottle or its wine now differs from that fetched. The stock only counts if its cell was edited |
+| `stale` | The stamp is missing or another row's, or the bottle or its wine now differs from that fetched. The stock only counts if its cell was edited, and then any change since the fetch does, even if it has come back to the same figure |
 | `disagrees` | An earlier row gives the same wine another name or other details |
 | `duplicate` | An id is there twice, or the sheet would leave two wines or two bottles the same |
 

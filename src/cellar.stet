@@ -37,6 +37,10 @@ pub Bottle is store.Row {
   fn upgrade(take old: BottleV1) -> Bottle { old.upgraded() }
 }
 
+// A bottle's stock, and how many times it has changed. So a stock that has come back to the same
+// figure has another tally.
+pub data Tally { stock: Stock, changes: Int }
+
 pub fn moved_stock(stock: Stock, change: Int) -> Stock? {
   claim (result is not none) == (0 <= stock + change <= 1_000_000)
   claim if result is some(moved) { moved == stock + change }

@@ -1175,6 +1175,7 @@ test "a sheet's row has to name one bottle, with its own stamp, and keep it whol
       ("stamp", "", "3 stale"),
       ("stamp", fetched.get(2, "stamp")[..], "3 stale"),
       ("stamp", fetched.get(3, "stamp").replace("s0x", "s1x")[..], "3 stale"),
+      ("stamp", fetched.get(3, "stamp").replace("x0x", "x1x")[..], "3 stale"),
       ("name", "", "3 bad_value name"),
       ("size", "", "3 bad_value size"),
       ("stock", "", "3 bad_value stock"),

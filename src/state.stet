@@ -3,7 +3,7 @@
 import server/saved_state { Tx }
 import server/store
 import ./access
-import ./cellar { Bottle, Wine }
+import ./cellar { Bottle, Tally, Wine }
 import ./field { Field, Schema }
 import ./template { Template }
 
@@ -32,13 +32,15 @@ pub BottleIndexes is store.Indexes<Text, Bottle> {
   }
 }
 
-// Fields and templates are kept by name, and wines and bottles by id. `former_owners` has the
-// `unicode.name_key` of each owner who was replaced.
+// Fields and templates are kept by name, and wines and bottles by id. `stock_changes` counts the
+// changes to each bottle's stock. `former_owners` has the `unicode.name_key` of each owner who was
+// replaced.
 pub type State {
   pub fields: store.Table<Text, Frozen<Field>> = store.Table(),
   pub templates: store.Table<Text, Template> = store.Table(),
   pub wines: store.Table<Text, Wine, store.InMemory, WineIndexes> = store.Table(),
   pub bottles: store.Table<Text, Bottle, store.InMemory, BottleIndexes> = store.Table(),
+  pub stock_changes: store.Table<Text, Int> = store.Table(),
   pub former_owners: Set<Text> = Set(),
 }
 
@@ -48,13 +50,32 @@ pub const database = saved_state.Database<State>.new()
 
 pub fn State.schema(self) -> Schema { Schema(@fields.all().to_list()) }
 
+pub fn State.tally(self, id: Str, bottle: Bottle) -> Tally {
+  Tally { stock: bottle.stock, changes: @stock_changes.get(id) else 0 }
+}
+
 pub State is saved_state.Stored {
   keeps_members = true
+
+  // Changes of stock are counted here, so that no route can leave one out.
+  fn add_to_change(before: State, edit after: State, edit _tx: Tx) {
+    _ = after.bottles.all_changes(before.bottles, (id, old_bottle, new_bottle) => {
+      match (old_bottle, new_bottle) {
+        (some(was), some(now)) if was.stock != now.stock => {
+          after.stock_changes.put(id, before.tally(id, was).changes + 1)
+        }
+        (_, none) => after.stock_changes.remove(id)
+        else => {}
+      }
+
+      true
+    })
+  }
 
   // This runs after every change, whichever route made it. If a rule is broken, nothing is saved.
   fn rules(before: State, after: State, edit tx: Tx) {
     // A new table won't compile until it's listed here.
-    State { fields, templates, wines, bottles, former_owners: _ } = after
+    State { fields, templates, wines, bottles, stock_changes: _, former_owners: _ } = after
 
     same_layout = fields.all_changes(before.fields, (_, _, _) => false)
       and templates.all_changes(before.templates, (_, _, _) => false)

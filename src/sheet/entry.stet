@@ -1,5 +1,5 @@
 // Reads what each row of a sent sheet asks for, and holds it against the cellar as it is now.
-import /src/cellar { Bottle, Stock, Wine }
+import /src/cellar { Bottle, Stock, Tally, Wine }
 import /src/field { Schema }
 import /src/state { State, max_bottles }
 import ./column { BadCell, Column, Row }
@@ -38,7 +38,7 @@ pub fn read_all(sheet: [u8], state: State) -> Entries {
     ids.add(id)
 
     wine = state.wines.get(bottle.wine_id) else panic("every bottle has its wine")
-    entry = edited(line, id, wine, bottle, schema)
+    entry = edited(line, id, wine, bottle, state.tally(id, bottle), schema)
     first_at = first_of_wine.get_or_insert(bottle.wine_id, entries.edits.size)
     if entries.edits.get(first_at) is some(first) and first.wine != entry.wine {
       message = "Row {first.row} is of the same wine, and has another value."
@@ -58,28 +58,30 @@ fn added(line: Line, schema: Schema) -> Entry {
   finished(line, row, "", stock)
 }
 
-fn edited(line: Line, id: Str, wine: Wine, bottle: Bottle, schema: Schema) -> Entry {
+fn edited(line: Line, id: Str, wine: Wine, bottle: Bottle, now: Tally, schema: Schema) -> Entry {
+  proved require now.stock == bottle.stock
+
   // A row is taken only with a stamp of the values that its bottle and wine have now. To change the
-  // stock, it has to be a stamp of the present stock too.
+  // stock, it has to be a stamp of the present tally too.
   claim if succeeds {
-    stamp.fetched_stock(line.text(:stamp), id, wine, bottle) is some(then)
+    stamp.fetched_tally(line.text(:stamp), id, wine, bottle) is some(then)
       and line.text(:stamp) == stamp.of(id, wine, bottle, then)
-      and (result.bottle.stock == bottle.stock or then == bottle.stock)
+      and (result.bottle.stock == bottle.stock or then == now)
   }
 
   claim if succeeds { result.bottle.wine_id == bottle.wine_id }
 
   sent_stamp = line.text(:stamp)
-  fetched = stamp.fetched_stock(sent_stamp, id, wine, bottle) else {
+  fetched = stamp.fetched_tally(sent_stamp, id, wine, bottle) else {
     message = "The stamp isn't that of the bottle and its wine as they are now. Fetch a new sheet."
     fail fault(line, :stale, none, message)
   }
 
   var row = Row(id, sent_stamp, wine, bottle)
-  row.stock = fetched
+  row.stock = fetched.stock
   fill(edit row, line, schema)
-  stock = stock_to_save(fetched, required(line, :stock, row.stock), bottle.stock) else {
-    message = "The stock was {fetched} when the sheet was fetched, and is now {bottle.stock}."
+  stock = stock_to_save(fetched, required(line, :stock, row.stock), now) else {
+    message = "The stock has changed since it was fetched as {fetched.stock}. It's now {now.stock}."
     fail fault(line, :stale, Column.stock, message)
   }
 
@@ -87,11 +89,11 @@ fn edited(line: Line, id: Str, wine: Wine, bottle: Bottle, schema: Schema) -> En
 }
 
 // Returns none if saving what was sent would undo a sale or a delivery.
-fn stock_to_save(fetched: Stock, sent: Stock, now: Stock) -> Stock? {
-  claim (result is none) == (sent != fetched and now != fetched)
-  claim if result is some(stock) { stock - now == sent - fetched }
+fn stock_to_save(fetched: Tally, sent: Stock, now: Tally) -> Stock? {
+  claim (result is none) == (sent != fetched.stock and now != fetched)
+  claim if result is some(stock) { stock - now.stock == sent - fetched.stock }
 
-  if sent == fetched { now } else if now == fetched { sent } else { none }
+  if sent == fetched.stock { now.stock } else if now == fetched { sent } else { none }
 }
 
 fn fill(edit row: Row, line: Line, schema: Schema) {

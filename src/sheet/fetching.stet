@@ -14,7 +14,7 @@ pub fn write(state: State) -> Text {
     wine = stored_wine.value()
     for stored in state.bottles.all_with_key(it => it.wine, stored_wine.key()) {
       (id, bottle) = (stored.key(), stored.value())
-      row = Row(id, stamp.of(id, wine, bottle, bottle.stock), wine, bottle)
+      row = Row(id, stamp.of(id, wine, bottle, state.tally(id, bottle)), wine, bottle)
       sheet.write_row(columns.map(each => row.cell(each)))
     }
   }

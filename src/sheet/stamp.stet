@@ -1,11 +1,11 @@
-// A stamp stands for what a row held when it was fetched. It's worked out from those values alone,
-// so nothing is stored for it, and it outlasts restarts.
+// A stamp stands for what a row held when it was fetched. It's worked out from the cellar alone,
+// so a fetch stores nothing, and it outlasts restarts.
 //
-// It's the stock, which a sent row needs to know, and then a hash of the whole row.
+// It's the stock's tally, which a sent row needs to know, and then a hash of the whole row.
 import codec
 import json { Json }
 import sha256
-import /src/cellar { Bottle, Prices, Stock, Wine, Year }
+import /src/cellar { Bottle, Prices, Stock, Tally, Wine, Year }
 import /src/field { SortedDetails }
 import /src/label { Label }
 
@@ -17,13 +17,13 @@ data Held is Json {
   vintage: Year?,
   size: Label,
   bottle_details: SortedDetails,
-  stock: Stock,
+  tally: Tally,
   prices: Prices,
 }
 
-// The stamp of this bottle's row, at a time when it had this stock. The first letter keeps a
+// The stamp of this bottle's row, at a time when it had this tally. The first letter keeps a
 // spreadsheet from taking it for a number.
-pub fn of(id: Str, wine: Wine, bottle: Bottle, stock: Stock) -> Text {
+pub fn of(id: Str, wine: Wine, bottle: Bottle, tally: Tally) -> Text {
   Wine { name, details: wine_details } = wine
   Bottle { wine_id: _, vintage, size, details, stock: _, prices } = bottle
   held = Held {
@@ -33,17 +33,18 @@ pub fn of(id: Str, wine: Wine, bottle: Bottle, stock: Stock) -> Text {
     vintage,
     size,
     bottle_details: field.sorted(details),
-    stock,
+    tally,
     prices,
   }
 
-  "s{stock}x{codec.hex(sha256.sha256(json.encode(held))[..12])}"
+  "s{tally.stock}x{tally.changes}x{codec.hex(sha256.sha256(json.encode(held))[..12])}"
 }
 
-// Returns the stock that the row was fetched with. That's none if the stamp isn't this bottle's, or
-// if any other value has come to differ.
-pub fn fetched_stock(stamp: Str, id: Str, wine: Wine, bottle: Bottle) -> Stock? {
-  digits = try stamp.cut('x').0.strip_prefix("s")
-  stock = try Stock.of(try digits.to_int())
-  if stamp == of(id, wine, bottle, stock) { stock } else { none }
+// Returns the tally that the row was fetched with. That's none if the stamp isn't this bottle's, or
+// if any value but the stock has come to differ.
+pub fn fetched_tally(stamp: Str, id: Str, wine: Wine, bottle: Bottle) -> Tally? {
+  (stock, rest) = (try stamp.strip_prefix("s")).cut('x')
+  (changes, _) = (try rest).cut('x')
+  tally = Tally { stock: try Stock.of(try stock.to_int()), changes: try changes.to_int() }
+  if stamp == of(id, wine, bottle, tally) { tally } else { none }
 }
