@@ -1478,6 +1478,32 @@ test "a sheet may set a stock just if nothing has changed it since the fetch" (
   })
 }
 
+test "a misspelled preview is refused, saves nothing and leaves the key" {
+  with_server(() => {
+    Loire { owner, a, .. } = open_loire()
+    var grid = fetch_grid(owner)
+    grid.set(2, "price.shop", "22")
+    keyed = owner.with_header("idempotency-key", "trial")
+    for (query, name) in [
+      ("?preveiw=true", "preveiw"),
+      ("?Preview=true", "Preview"),
+      ("?preview=false&dry_run=true", "dry_run"),
+    ] {
+      expect_bad_parameter(send_sheet(keyed, grid.text(), query), name)
+      expect shop_price(owner, a) == "20.00"
+    }
+
+    expect summary(send_sheet(keyed, grid.text(), "?preview=true")) == ["bottles_changed 1"]
+    expect shop_price(owner, a) == "20.00"
+    expect send_grid(keyed, grid) == ["bottles_changed 1"] and shop_price(owner, a) == "22.00"
+  })
+}
+
+fn expect_bad_parameter(reply: scenarios.Reply, name: Str) {
+  expect reply.status() == 400
+  expect reply.text_at("error") == "bad_request" and reply.text_at("field") == name
+}
+
 // The next two tests find each route by themselves, including any that's added later.
 fn set_up_team(name: Str) -> access_test.Customer {
   owner = open_cellar()
