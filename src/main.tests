@@ -1504,6 +1504,26 @@ fn expect_bad_parameter(reply: scenarios.Reply, name: Str) {
   expect reply.text_at("error") == "bad_request" and reply.text_at("field") == name
 }
 
+type Parameter = Text where it.size <= 40 and it != "preview"
+
+test "a sheet is never saved with a parameter that the route doesn't know" (names: [Parameter; 8]) {
+  with_server(() => {
+    owner = open_loire().owner
+    before = fetch_grid(owner)
+    near_misses: List<Text> = ["", "?preview", "preview ", "preview[]", "x;preview", "PREVIEW"]
+    for name in near_misses + names.map(name => "{name}") {
+      for form in [
+        "?*=true", "?*=", "?preview=true&*=1", "?*=1&preview=false", "?preview=no!&*=1",
+      ] {
+        query = form.replace("*", name.percent_encode())
+        expect_bad_parameter(send_sheet(owner, "name;size\nChinon;75 cl", query), name)
+      }
+    }
+
+    expect fetch_grid(owner) == before
+  })
+}
+
 // The next two tests find each route by themselves, including any that's added later.
 fn set_up_team(name: Str) -> access_test.Customer {
   owner = open_cellar()
