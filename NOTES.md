@@ -57,4 +57,4 @@
 - A cell that's as fetched isn't checked again, so a value that an earlier release saved stays as it is. Two wines that such a release left with the same name and details aren't duplicates unless the sheet changes one, and a new bottle joins the first.
 - A row with more or fewer cells than the header is `unreadable`, and so is an empty file. If the header is faulty, no other row is looked at.
 - A sheet's `duplicate` wines and bottles are reported once its other rows are sound, and before a quota. If a row clashes with something that isn't in the sheet, that row is at fault.
-- A sheet's 16 MB are 16,777,216 bytes. A preview doesn't use up its `idempotency-key`.
+- A sheet's 16 MB are 16,777,216 bytes. A preview doesn't use up its `idempotency-key`, and nor does a sheet that's refused for an unknown parameter.

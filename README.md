@@ -120,7 +120,7 @@ The owner can do all that staff can. An error has an `error` code, a `message`, 
 | Staff | `GET`, `POST /wines/:id/bottles`; `GET`, `PATCH`, `DELETE /bottles/:id` | `vintage`, `size`, `details`, `stock`, `prices` |
 | Staff | `POST /bottles/:id/stock` | `change`, such as -6 for a sale |
 | Staff | `GET /lists/:name`, `GET /lists/:name/text` | The list for the template of that name |
-| Staff | `GET`, `POST /sheet` | The cellar as CSV. See below. `?preview=true` gets the same reply, and saves nothing |
+| Staff | `GET`, `POST /sheet` | The cellar as CSV. See below. `?preview=true` gets the same reply, and saves nothing. A `POST` with any other parameter gets 400, with its name as the `field` |
 
 A `PATCH` keeps what it leaves out, and a null removes a price, a detail or a vintage.
 

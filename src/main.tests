@@ -1499,9 +1499,10 @@ test "a misspelled preview is refused, saves nothing and leaves the key" {
   })
 }
 
+// A parameter with no name, as in ?=true, has no `field` to report.
 fn expect_bad_parameter(reply: scenarios.Reply, name: Str) {
-  expect reply.status() == 400
-  expect reply.text_at("error") == "bad_request" and reply.text_at("field") == name
+  expect reply.status() == 400 and reply.text_at("error") == "bad_request"
+  expect if name == "" { not reply.body.contains("field") } else { reply.text_at("field") == name }
 }
 
 type Parameter = Text where it.size <= 40 and it != "preview"

@@ -1,5 +1,7 @@
 // The routes by which staff keep the whole cellar in a spreadsheet.
+import error
 import json { Json }
+import url
 import server/http { Request, Response }
 import server/sheets
 import server/verbs { Verbs }
@@ -29,7 +31,9 @@ data Refusal is Json { error: Text, message: Text, problems: List<Problem> }
 
 // The sheet is checked and saved in one change, so no sale or other sheet can come between the two,
 // and a repeat gets the first reply instead of being found stale.
-fn send(caller: Worker, request: Request, wanted: Wanted, body: http.Body) -> Response {
+fn send(caller: Worker, request: Request, query: http.Later<Wanted>, body: http.Body) -> Response {
+  refuse_unknown_parameters(request)
+  wanted = query.read()
   database.write(request, caller, (state, tx) => {
     if wanted.preview { tx.dry_run() }
     http.json_of(
@@ -40,4 +44,14 @@ fn send(caller: Worker, request: Request, wanted: Wanted, body: http.Body) -> Re
       http.json(422, json.encode(Refusal { error: "bad_sheet", message, problems: bad.problems }))
     }
   })
+}
+
+// The library would ignore them, and then a misspelled `preview` would save the sheet.
+fn refuse_unknown_parameters(request: Request) {
+  query = request.target().cut('?').1 else return
+  for parameter in url.parse_query(query) {
+    if parameter.name != "preview" {
+      fail error.with_field(error.bad_request("the only parameter is preview"), parameter.name)
+    }
+  }
 }
