@@ -128,6 +128,31 @@ test "a replaced owner doesn't come back under another spelling of their name" {
   })
 }
 
+fn dismiss_first(owner: TestClient) {
+  expect owner.delete("/staff/{owner.get("/staff").text_at("staff.0.id")}").status() == 204
+}
+
+test "a name that was refused as a staff member's can be the owner's once they're removed" {
+  scenarios.run(main, autostart: false, () => {
+    start_as("odile")
+    odile = log_in("odile")
+    _ = hire(odile, "luc")
+    as_luc: List<Text> = ["OWNER_NAME=luc", "OWNER_PASSWORD=other password"]
+    start(as_luc)
+    dismiss_first(odile)
+
+    start(as_luc)
+    login = anonymous().post("/login", `{"name":"luc","password":"other password"}`)
+    expect login.status() == 200
+    luc = as_user("luc").with_login(login)
+    expect change_field(luc) == 200
+    expect change_field(odile) == 401 and try_login("odile").status() == 401
+
+    start_as("odile")
+    expect change_field(luc) == 200 and try_login("odile").status() == 401
+  })
+}
+
 // Starts as the earlier releases did, which added an owner for each name and removed none.
 fn earlier_release() {
   with saved_state.Store = database.open() {
