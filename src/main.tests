@@ -248,6 +248,43 @@ test "after any starts there's an owner, those who were replaced can do nothing,
   })
 }
 
+type Obstacle = on_the_staff | short_password | no_password | full_disk
+
+// Starts with that name for the owner, while something keeps their account from being made.
+fn start_in_vain(owner: TestClient, name: Str, spelling: Str, obstacle: Obstacle) {
+  match obstacle {
+    :on_the_staff => {
+      employee = hire(owner, name)
+      start_as(spelling)
+      expect change_field(employee) == 403
+      dismiss_first(owner)
+    }
+    :short_password => start(["OWNER_NAME={spelling}", "OWNER_PASSWORD=x"])
+    :no_password => start(["OWNER_NAME={spelling}", "OWNER_PASSWORD="])
+    :full_disk => {
+      kill()
+      scenarios.set_disk_fault(:full)
+      start_as(spelling)
+      scenarios.set_disk_fault(:ok)
+    }
+  }
+
+  expect owner.get("/staff").int_at("staff.size") == 0
+}
+
+test "starts that change no account don't use up their name, whatever stopped them" {
+  (name, spelling) =
+    each(("luc", " LUC "), ("Élise", "e\u{301}lise"), ("anne@example.com", "Anne@Example.com"))
+  obstacles = [each(Obstacle.all), each(Obstacle.all)]
+  with_server(() => {
+    owner = log_in("owner")
+    for obstacle in obstacles { start_in_vain(owner, name, spelling, obstacle) }
+
+    start_as(spelling)
+    expect change_field(owner) == 401 and change_field(log_in(spelling)) == 200
+  })
+}
+
 test "whatever fails during a start, the old owner is gone before a request is answered" {
   with_server(() => {
     first = log_in("owner")
