@@ -21,6 +21,7 @@
 15. A sheet never removes a wine or a bottle.
 16. Bottles share a line only if they're of one wine and one size, and have the same price for that customer.
 17. A template without `join_vintages` gives each bottle its own line, and prints the text that it did before that setting existed.
+18. A start that changes no account doesn't use up its name.
 
 ## Other rules that a user would notice
 - One server holds one cellar. Lists aren't public, since they show trade prices.

@@ -21,6 +21,8 @@ Restart with an `OWNER_NAME` that no owner has ever had and no staff member has,
 
 Then sign in, to be sure that it worked. If `OWNER_NAME` is unset, or names a staff member or a removed owner, or the account can't be made (its password may be too short), the server starts with no account changed. Last, look at `GET /staff`, and remove anyone whom a thief added or whose password they may know.
 
+To hand the cellar over to a staff member, remove them from the staff, and then restart with their name. A start that changes no account doesn't use up its name. But earlier releases did use up a staff member's, and such a name stays refused, so choose another.
+
 Naming an owner who already exists also removes any others, but doesn't change that owner's password. An owner who can still sign in may use `POST /password` instead.
 
 ## A first list

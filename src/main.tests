@@ -248,7 +248,7 @@ test "after any starts there's an owner, those who were replaced can do nothing,
   })
 }
 
-type Obstacle = on_the_staff | short_password | no_password | full_disk
+type Obstacle = on_the_staff | stray_space | short_password | no_password | full_disk
 
 // Starts with that name for the owner, while something keeps their account from being made.
 fn start_in_vain(owner: TestClient, name: Str, spelling: Str, obstacle: Obstacle) {
@@ -256,9 +256,11 @@ fn start_in_vain(owner: TestClient, name: Str, spelling: Str, obstacle: Obstacle
     :on_the_staff => {
       employee = hire(owner, name)
       start_as(spelling)
+      start_as("{spelling} ")
       expect change_field(employee) == 403
       dismiss_first(owner)
     }
+    :stray_space => start_as("{spelling} ")
     :short_password => start(["OWNER_NAME={spelling}", "OWNER_PASSWORD=x"])
     :no_password => start(["OWNER_NAME={spelling}", "OWNER_PASSWORD="])
     :full_disk => {
@@ -274,7 +276,7 @@ fn start_in_vain(owner: TestClient, name: Str, spelling: Str, obstacle: Obstacle
 
 test "starts that change no account don't use up their name, whatever stopped them" {
   (name, spelling) =
-    each(("luc", " LUC "), ("Élise", "e\u{301}lise"), ("anne@example.com", "Anne@Example.com"))
+    each(("luc", "LUC"), ("Élise", "e\u{301}lise"), ("anne@example.com", "Anne@Example.com"))
   obstacles = [each(Obstacle.all), each(Obstacle.all)]
   with_server(() => {
     owner = log_in("owner")

@@ -17,6 +17,13 @@ pub fn settle() {
     return
   }
 
+  // The library would use up a staff member's name as it refused it. `by_name` won't do here, since
+  // it doesn't find staff whose name is an email address.
+  if database.members().any_by_name(name) is some(holder) and holder.role < owner_role {
+    Log.line("WARNING: OWNER_NAME names a staff member, so no account is changed")
+    return
+  }
+
   members.add_admin_from_env("OWNER_NAME", "OWNER_PASSWORD", database, role: owner_role)
   database.change(rules.no_caller(), (state, tx) => {
     named = tx.members.by_name(name) else return
