@@ -302,12 +302,17 @@ test "whatever fails during a start, the old owner is gone before a request is a
 }
 
 test "a start that replaces nobody needs no room on the disk" {
+  names: List<Text> = ["owner", "luc", "marc", ""]
+  starts = [each(names), each(names)]
   with_server(() => {
     owner = log_in("owner")
-    kill()
-    scenarios.set_disk_fault(:full)
-    start([])
-    expect owner.get("/wines").status() == 200
+    _ = hire(owner, "luc")
+    for name in starts {
+      kill()
+      scenarios.set_disk_fault(:full)
+      start_as(name)
+      expect owner.get("/wines").status() == 200
+    }
   })
 }
 
