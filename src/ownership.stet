@@ -25,9 +25,13 @@ pub fn settle() {
   }
 
   members.add_admin_from_env("OWNER_NAME", "OWNER_PASSWORD", database, role: owner_role)
+  named = database.members().by_name(name) else return
+  replaced = replaced_by(named, database.members().list().items)
+
+  // A full disk can leave the store read-only, and then even an empty change fails.
+  if replaced.is_empty() { return }
   database.change(rules.no_caller(), (state, tx) => {
-    named = tx.members.by_name(name) else return
-    for former in replaced_by(named, tx.members.list().items) {
+    for former in replaced {
       members.remove_account(edit tx, former.id, members.allowed_by_app(), database)
       state.former_owners.add(unicode.name_key(former.name))
       tx.log_after_commit("removed the former owner {former.id}")
