@@ -1594,6 +1594,48 @@ test "a sheet is never saved with a parameter that the route doesn't know" (name
   })
 }
 
+const short_sheet = "name;vintage;size;stock;price.shop\nVouvray;2019;75 cl;6;30"
+
+fn short_sheet_with(heading: Str, text: Str) -> Text {
+  short_sheet.replace("\n", ";{heading}\n") + ";{text}"
+}
+
+test "a sheet that leaves out a wine's column doesn't enter that wine twice" {
+  with_server(() => {
+    Loire { owner, wine, .. } = open_loire()
+    for text in [short_sheet, short_sheet_with("wine.producer", "")] {
+      for query in ["?preview=true", ""] {
+        reply = send_sheet(owner, text, query)
+        expect summary(reply) == ["2 ambiguous wine.region"]
+        expect reply.text_at("problems.0.message").contains("Add the column wine.region")
+      }
+    }
+
+    whole = short_sheet_with("wine.region", "Loire")
+    expect summary(send_sheet(owner, whole)) == ["2 duplicate"]
+    expect summary(send_sheet(owner, whole.replace("2019", "2020"))) == ["bottles_added 1"]
+    expect owner.get("/wines").int_at("wines.size") == 1
+    expect owner.get("/wines/{wine}/bottles").int_at("bottles.size") == 2
+  })
+}
+
+test "a short sheet adds a wine that differs in a column that it has" {
+  text = each(short_sheet_with("wine.producer", "Huet"), short_sheet.replace("Vouvray", "Chinon"))
+  with_server(() => {
+    expect summary(send_sheet(open_loire().owner, text)) == ["wines_added 1", "bottles_added 1"]
+  })
+}
+
+test "an empty cell makes a wine with no value, which a short sheet then joins" {
+  with_server(() => {
+    owner = open_loire().owner
+    expect summary(send_sheet(owner, short_sheet_with("wine.region", "")))
+      == ["wines_added 1", "bottles_added 1"]
+    expect summary(send_sheet(owner, short_sheet.replace("2019", "2020"))) == ["bottles_added 1"]
+    expect fetch_grid(owner).column("wine.region") == ["Loire", "", ""]
+  })
+}
+
 // The next two tests find each route by themselves, including any that's added later.
 fn set_up_team(name: Str) -> access_test.Customer {
   owner = open_cellar()
