@@ -11,15 +11,17 @@ fn empty_cellar() -> State {
   state
 }
 
-// Returns none if the sheet is refused.
-fn send(edit state: State, sheet: Str) -> Counts? {
-  var last_id = 100
+fn send_or_fail(edit state: State, sheet: Str) -> Counts {
+  var last_id = 100 + state.wines.size() + state.bottles.size()
   apply(edit state, sheet, () => {
     last_id += 1
     "new{last_id}"
-  }) catch _ {
-    none
-  }
+  })
+}
+
+// Returns none if the sheet is refused.
+fn send(edit state: State, sheet: Str) -> Counts? {
+  send_or_fail(edit state, sheet) catch _ { none }
 }
 
 // Any text at all, as if an earlier release had saved it.
@@ -66,7 +68,7 @@ test "two wines that an earlier release left the same are no fault, and the firs
   expect state.bottles.get("added")?.wine_id == first
 }
 
-// The rest is a plain model of the ticket. Values are few, so that they often clash, and 0 stands
+// Next is a plain model of the ticket. Values are few, so that they often clash, and 0 stands
 // for no vintage, producer or price.
 type Few = Int where 0 <= it <= 2
 type Slot = Int where 0 <= it <= 3
@@ -245,4 +247,95 @@ test "a sheet is saved or refused as a plain model says" (steps: Steps, is_rever
     bottles_added: model.size - 4,
     bottles_changed: [0, 1, 2, 3].count(at => model[at].values[2..] != now[at].values[2..]),
   })
+}
+
+// Last, a model of sheets that leave out some of the `wine.` columns. A wine is its name and then
+// its value for each of these fields, where 0 stands for none.
+const sketched_fields: List<Text> = ["grape", "producer", "region"]
+
+type Bit = Int where 0 <= it <= 1
+type Sketch = [Bit; 4]
+
+// The cells that a sheet with those of the columns has for a wine.
+fn cells_of(wine: Sketch, is_sent: [Bool]) -> Text {
+  var cells = "N{wine[0]}"
+  for at, value in wine[1..] {
+    if is_sent[at] {
+      cells.add(if value == 0 { ";" } else { ";V" })
+    }
+  }
+
+  cells
+}
+
+fn header_of(is_sent: [Bool]) -> Text {
+  var header = "id;stamp;size;name"
+  for at, name in sketched_fields {
+    if is_sent[at] { header.add(";wine.{name}") }
+  }
+
+  header
+}
+
+fn cellar_of(wines: [Sketch]) -> State {
+  var state = State {}, sheet = header_of([true; 3])
+  for name in sketched_fields { state.fields.put(name, Frozen.of(Field {})) }
+  for wine in wines { sheet.add("\n;;Demie;{cells_of(wine, [true; 3])}") }
+  expect send(edit state, sheet)?.wines_added == wines.size
+  state
+}
+
+// The wine with its values in the sheet's columns taken from `row`.
+fn overlaid(take wine: Sketch, row: Sketch, is_sent: [Bool]) -> Sketch {
+  for at in 0..4 {
+    if at == 0 or is_sent[at - 1] { wine[at] = row[at] }
+  }
+
+  wine
+}
+
+// The column that's needed to tell a row from the cellar's wines, if any is.
+fn needed_column(row: Sketch, wines: [Sketch], is_sent: [Bool]) -> Text? {
+  if wines.has(overlaid([0; 4], row, is_sent)) { return none }
+  alike = wines.filter(wine => cells_of(wine, is_sent) == cells_of(row, is_sent))
+  at = try [1, 2, 3].find_where(place => alike.any(wine => wine[place] != 0))
+  "wine.{sketched_fields[at]}"
+}
+
+test "a row is refused just if only columns that are left out tell its new wine from another" (
+  entered: [Sketch; 4],
+  is_sent: [Bool; 3],
+  added: [Sketch; 3],
+  edit_of_first: Sketch,
+) {
+  var wines = List<Sketch>()
+  for wine in entered { wines.push_unique(wine) }
+  var state = cellar_of(wines), sheet = header_of(is_sent)
+  for row in added { sheet.add("\n;;Magnum;{cells_of(row, is_sent)}") }
+
+  edited = overlaid(wines[0], edit_of_first, is_sent)
+  if not wines.has(edited) {
+    id_and_stamp = fetching.write(state).lines()[1].split(';').list()[..2].join(";")
+    sheet.add("\n{id_and_stamp};Demie;{cells_of(edited, is_sent)}")
+    wines[0] = edited
+  }
+
+  var wanted = List<Text>()
+  for at, row in added {
+    if needed_column(row, wines, is_sent) is some(heading) {
+      wanted.push("{at + 2} ambiguous {heading}")
+    } else if added[..at].any(other => cells_of(other, is_sent) == cells_of(row, is_sent)) {
+      wanted.push("{at + 2} duplicate -")
+    }
+  }
+
+  var found = List<Problem>()
+  _ = send_or_fail(edit state, sheet) catch bad { found = bad.problems }
+  expect found.map(each => "{each.row} {each.error} {each.column else "-"}") == wanted
+
+  if wanted.is_empty() {
+    for row in added { wines.push_unique(overlaid([0; 4], row, is_sent)) }
+  }
+
+  expect state.wines.all().values() == cellar_of(wines).wines.all().values()
 }
