@@ -22,6 +22,7 @@
 16. Bottles share a line only if they're of one wine and one size, and have the same price for that customer.
 17. A template without `join_vintages` gives each bottle its own line, and prints the text that it did before that setting existed.
 18. A start that changes no account doesn't use up its name.
+19. A sheet never adds a wine that differs from one in the cellar only in columns that it leaves out.
 
 ## Other rules that a user would notice
 - One server holds one cellar. Lists aren't public, since they show trade prices.
@@ -57,5 +58,6 @@
 - A sheet's numbers have no exponent and no separator between thousands. A cell of spaces isn't empty, and is refused.
 - A cell that's as fetched isn't checked again, so a value that an earlier release saved stays as it is. Two wines that such a release left with the same name and details aren't duplicates unless the sheet changes one, and a new bottle joins the first.
 - A row with more or fewer cells than the header is `unreadable`, and so is an empty file. If the header is faulty, no other row is looked at.
-- A sheet's `duplicate` wines and bottles are reported once its other rows are sound, and before a quota. If a row clashes with something that isn't in the sheet, that row is at fault.
+- A sheet's `ambiguous` rows and its `duplicate` wines and bottles are reported once its other rows are sound, and before a quota. If a row clashes with something that isn't in the sheet, that row is at fault.
+- A row is judged `ambiguous` against the cellar's wines once the sheet's changes are made, including those with no bottles. Its `column` is the alphabetically first that's left out in which any such wine has a value. A row that's also a duplicate is `ambiguous`.
 - A sheet's 16 MB are 16,777,216 bytes. A preview doesn't use up its `idempotency-key`, and nor does a sheet that's refused for an unknown parameter.

@@ -165,6 +165,7 @@ A quota gives 409. Other faults give 422 `bad_sheet`, whose `problems` has the f
 | `stale` | The stamp is missing or another row's, or the bottle or its wine now differs from that fetched. The stock only counts if its cell was edited, and then any change since the fetch does, even if it has come back to the same figure |
 | `disagrees` | An earlier row gives the same wine another name or other details |
 | `duplicate` | An id is there twice, or the sheet would leave two wines or two bottles the same |
+| `ambiguous` | The row would make a new wine, and one of the cellar's differs from it only in `wine.` columns that the sheet leaves out. Add the `column` that's named, with that wine's value to join it, or an empty cell to make another |
 
 An ordinary sheet of 20,000 rows takes about 0.2 s either way. Other writes, such as sales, wait while one is checked and saved. With every value at its 200 bytes, a fetched sheet is 250 MB and takes 2 s, and changing all of its rows takes about 5 s.
 

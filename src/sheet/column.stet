@@ -30,6 +30,10 @@ pub fn Column.heading(self) -> Text {
   }
 }
 
+pub fn Column.wine_field(self) -> Text? {
+  if self is :wine_detail(name) { name } else { none }
+}
+
 // In the order that a fetched sheet has them.
 pub fn all(schema: Schema) -> List<Column> {
   own_fields = schema.fields.keys().filter(name => not field.is_built_in(name)).sorted()

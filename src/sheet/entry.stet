@@ -10,8 +10,13 @@ import ./stamp
 // A bottle and its wine, as a row would leave them.
 pub data Entry { row: Int, id: Text, wine: Wine, bottle: Bottle }
 
-// Both are in row order. An addition has yet to be given its `id` and its bottle's `wine_id`.
-pub data Entries { edits: List<Entry> = [], additions: List<Entry> = [] }
+// Edits and additions are in row order. An addition has yet to be given its `id` and its bottle's
+// `wine_id`.
+pub data Entries {
+  columns: List<Column> = [],
+  edits: List<Entry> = [],
+  additions: List<Entry> = [],
+}
 
 // A file can hold millions of rows. This many additions either have all the duplicates that a reply
 // can list, or break the quota. The sheet is refused either way, so later ones are only checked.
@@ -21,7 +26,7 @@ const enough_additions = max_bottles + max_problems
 pub fn read_all(sheet: [u8], state: State) -> Entries {
   schema = state.schema()
   var entries = Entries {}, ids = Set<Text>(), first_of_wine = Map<Text, Int>()
-  file.each_line(sheet, schema, line => {
+  entries.columns = file.each_line(sheet, schema, line => {
     id = line.text(:id)
     if id.is_empty() {
       addition = added(line, schema)

@@ -13,9 +13,9 @@ pub fn Line.text(self, wanted: Column) -> Text {
   if @columns.find(wanted) is some(at) { cell.unmarked(@cells[at]) } else { "" }
 }
 
-// Passes `accept` each line in turn. Fails with the first faulty rows, including those that
-// `accept` fails on.
-pub fn each_line(file: [u8], schema: Schema, accept: fn(Line) fails Problem) {
+// Passes `accept` each line in turn, and returns the header's columns. Fails with the first faulty
+// rows, including those that `accept` fails on.
+pub fn each_line(file: [u8], schema: Schema, accept: fn(Line) fails Problem) -> List<Column> {
   var reader = Reader(file), problems = List<Problem>()
   columns = reader.header(schema) catch Problem(found) { fail BadSheet { problems: [found] } }
 
@@ -35,6 +35,7 @@ pub fn each_line(file: [u8], schema: Schema, accept: fn(Line) fails Problem) {
   }
 
   if not problems.is_empty() { fail BadSheet { problems } }
+  columns
 }
 
 // `number` is that of the row that was read last.

@@ -1,7 +1,7 @@
 // Describes each line that's read, or else each problem.
 fn outcome(file: [u8]) -> List<Text> {
   var found = List<Text>()
-  each_line(
+  _ = each_line(
     file,
     Schema([]),
     line => found.push("{line.number} {line.cells.join("|")}"),

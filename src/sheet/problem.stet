@@ -3,7 +3,15 @@ import json { Json }
 
 pub const max_problems = 100
 
-pub type Fault = unreadable | bad_column | bad_value | not_found | stale | disagrees | duplicate
+pub type Fault =
+  | unreadable
+  | bad_column
+  | bad_value
+  | not_found
+  | stale
+  | disagrees
+  | duplicate
+  | ambiguous
 
 // The header is row 1.
 pub data Problem { row: Int, error: Fault, column: Text? = none, message: Text }

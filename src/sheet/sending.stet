@@ -3,6 +3,7 @@ import json { Json }
 import /src/cellar { Bottle, Wine }
 import /src/field { SortedDetails }
 import /src/state { Bottling, State, bottling }
+import ./column { Column }
 import ./entry { Entries, Entry }
 import ./problem { BadSheet, Problem, max_problems }
 
@@ -20,16 +21,17 @@ pub fn apply(edit state: State, sheet: [u8], new_id: fn() -> Text) -> Counts {
   claim if fails { identical(state, old state) }
   claim removes_nothing(old state, state)
 
-  Entries { edits, additions } = entry.read_all(sheet, state)
+  Entries { columns, edits, additions } = entry.read_all(sheet, state)
   changed = changed_wines(edits, state)
   var holders = wines_by_identity(changed, state)
   repeated = repeated_wines(edits, holders, changed)
+  ambiguous = ambiguous_rows(additions, holders, columns)
 
   var entries = edits
   for each in take additions { entries.push(placed(each, edit holders, new_id)) }
   entries.sort_by_int(each => each.row)
 
-  problems = duplicates(entries, repeated, state)
+  problems = clashes(entries, repeated, ambiguous, state)
   if not problems.is_empty() { fail BadSheet { problems } }
   save(edit state, entries)
 }
@@ -91,6 +93,43 @@ fn repeated_wines(
   repeated
 }
 
+// The rows that would make a new wine which the sheet's columns can't tell from one of the
+// cellar's, each with the field that it lacks.
+fn ambiguous_rows(
+  additions: [Entry],
+  holders: Map<Identity, List<Text>>,
+  columns: [Column],
+) -> Map<Int, Text> {
+  var rows = Map<Int, Text>()
+  if additions.is_empty() { return rows }
+
+  sent_fields = Set.of(columns.filter_map(each => each.wine_field()))
+  lacking = lacking_fields(holders, sent_fields)
+  for each in additions {
+    if lacking.get(identity(each.wine)) is some(name) { rows[each.row] = name }
+  }
+
+  rows
+}
+
+// How the cellar's wines read with just those fields, unless that's exactly one of its wines. Each
+// has the alphabetically first of the other fields in which such a wine has a value.
+fn lacking_fields(
+  holders: Map<Identity, List<Text>>,
+  sent_fields: Set<Text>,
+) -> Map<Identity, Text> {
+  var lacking = Map<Identity, Text>()
+  for (name, details), _ in holders {
+    (left_out, _) = details.first_where(pair => not sent_fields.has(pair.0)) else continue
+    as_sent = (name, details.filter(pair => sent_fields.has(pair.0)))
+    if holders.has(as_sent) { continue }
+    if lacking.get(as_sent) is some(other) and other < left_out { continue }
+    lacking[as_sent] = left_out
+  }
+
+  lacking
+}
+
 // Gives a new bottle its id, and the wine that has its name and details, or else a new one.
 fn placed(
   take addition: Entry,
@@ -101,7 +140,12 @@ fn placed(
   Entry { ..addition, id: new_id(), bottle: Bottle { ..addition.bottle, wine_id } }
 }
 
-fn duplicates(entries: [Entry], repeated_wines: Set<Text>, state: State) -> List<Problem> {
+fn clashes(
+  entries: [Entry],
+  repeated_wines: Set<Text>,
+  ambiguous_rows: Map<Int, Text>,
+  state: State,
+) -> List<Problem> {
   in_sheet = Set.of(entries.map(each => each.id))
   var taken = Set<Bottling>(), problems = List<Problem>()
   for each in entries {
@@ -110,7 +154,9 @@ fn duplicates(entries: [Entry], repeated_wines: Set<Text>, state: State) -> List
       or (state.bottles.find(it => it.bottling, key) is some((id, _)) and not in_sheet.has(id))
     taken.add(key)
 
-    if repeated_wines.has(each.bottle.wine_id) and state.bottles.has(each.id) {
+    if ambiguous_rows.get(each.row) is some(name) {
+      problems.push(ambiguity(each, :wine_detail(name)))
+    } else if repeated_wines.has(each.bottle.wine_id) and state.bottles.has(each.id) {
       problems.push(duplicate(each, "Another wine has that name and those details."))
     } else if is_taken {
       problems.push(duplicate(each, "The wine already has that vintage in that size."))
@@ -124,6 +170,12 @@ fn duplicates(entries: [Entry], repeated_wines: Set<Text>, state: State) -> List
 
 fn duplicate(at: Entry, message: Str) -> Problem {
   Problem { row: at.row, error: :duplicate, message }
+}
+
+fn ambiguity(at: Entry, needed: Column) -> Problem {
+  heading = needed.heading()
+  message = "A wine of that name has a detail that the sheet leaves out. Add the column {heading}."
+  Problem { row: at.row, error: :ambiguous, column: heading, message }
 }
 
 // Writes just the wines and bottles that differ.

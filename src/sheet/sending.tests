@@ -298,7 +298,7 @@ fn overlaid(take wine: Sketch, row: Sketch, is_sent: [Bool]) -> Sketch {
 fn needed_column(row: Sketch, wines: [Sketch], is_sent: [Bool]) -> Text? {
   if wines.has(overlaid([0; 4], row, is_sent)) { return none }
   alike = wines.filter(wine => cells_of(wine, is_sent) == cells_of(row, is_sent))
-  at = try [1, 2, 3].find_where(place => alike.any(wine => wine[place] != 0))
+  at = try [0, 1, 2].find_where(i => not is_sent[i] and alike.any(wine => wine[i + 1] != 0))
   "wine.{sketched_fields[at]}"
 }
 
@@ -310,7 +310,8 @@ test "a row is refused just if only columns that are left out tell its new wine 
 ) {
   var wines = List<Sketch>()
   for wine in entered { wines.push_unique(wine) }
-  var state = cellar_of(wines), sheet = header_of(is_sent)
+  before = cellar_of(wines)
+  var state = copy before, sheet = header_of(is_sent)
   for row in added { sheet.add("\n;;Magnum;{cells_of(row, is_sent)}") }
 
   edited = overlaid(wines[0], edit_of_first, is_sent)
@@ -333,9 +334,7 @@ test "a row is refused just if only columns that are left out tell its new wine 
   _ = send_or_fail(edit state, sheet) catch bad { found = bad.problems }
   expect found.map(each => "{each.row} {each.error} {each.column else "-"}") == wanted
 
-  if wanted.is_empty() {
-    for row in added { wines.push_unique(overlaid([0; 4], row, is_sent)) }
-  }
-
-  expect state.wines.all().values() == cellar_of(wines).wines.all().values()
+  for row in added { wines.push_unique(overlaid([0; 4], row, is_sent)) }
+  after = if wanted.is_empty() { cellar_of(wines) } else { before }
+  expect state.wines.all().values() == after.wines.all().values()
 }
