@@ -196,6 +196,7 @@ A cellar may have 30 fields of its own, 100 templates, 20,000 wines and 20,000 k
 - If `OWNER_NAME` names an owner's account, every other owner is chosen for removal, and no staff are. If it names a staff member's, nobody is. Making or finding that account, and removing the others for good before any request, are only tested.
 - A sale or a delivery changes that bottle's stock by exactly its amount, and no price or other bottle. It's refused just when there's no such bottle, or the stock would be below 0 or above 1,000,000. That's proved of the step that saves it. That it counts once, through retries, crashes and other sales, is only tested.
 - A sheet's row with an id is taken only if its stamp matches the bottle and its wine, stock aside. It changes the stock only if the stamp has the present stock too. That a stamp covers every value, and is held against the right bottle as it is now, is only tested. That different values get different stamps rests on SHA-256.
+- A name and details that match one of the cellar's wines in the sheet's columns are found to be `ambiguous`, unless they match a wine exactly, and then they never are. That's proved of the step that finds them. Giving it the right wines and columns, and refusing the rows that have them, are only tested.
 - A sheet removes no wine or bottle, and changes nothing if a faulty row is found. Finding the faulty rows is only tested.
 
 **Where the proofs stop:**

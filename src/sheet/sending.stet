@@ -118,16 +118,28 @@ fn lacking_fields(
   holders: Map<Identity, List<Text>>,
   sent_fields: Set<Text>,
 ) -> Map<Identity, Text> {
+  // A row that matches one of the cellar's wines in those fields joins a wine, or is refused.
+  claim every wine, _ in holders {
+    holders.has(narrowed(wine, sent_fields)) or result.has(narrowed(wine, sent_fields))
+  }
+
+  // One that matches a wine exactly isn't refused.
+  claim every wine, _ in holders { not result.has(wine) }
+
   var lacking = Map<Identity, Text>()
-  for (name, details), _ in holders {
-    (left_out, _) = details.first_where(pair => not sent_fields.has(pair.0)) else continue
-    as_sent = (name, details.filter(pair => sent_fields.has(pair.0)))
+  for wine, _ in holders {
+    (left_out, _) = wine.1.first_where(pair => not sent_fields.has(pair.0)) else continue
+    as_sent = narrowed(wine, sent_fields)
     if holders.has(as_sent) { continue }
     if lacking.get(as_sent) is some(other) and other < left_out { continue }
     lacking[as_sent] = left_out
   }
 
   lacking
+}
+
+fn narrowed(wine: Identity, fields: Set<Text>) -> Identity {
+  (wine.0, wine.1.filter(pair => fields.has(pair.0)))
 }
 
 // Gives a new bottle its id, and the wine that has its name and details, or else a new one.
