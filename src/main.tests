@@ -1636,6 +1636,38 @@ test "an empty cell makes a wine with no value, which a short sheet then joins" 
   })
 }
 
+test "a formula after a comma is marked, and the name reads back as it was" {
+  names: List<Text> = [
+    "X,=1+1,",
+    "X,'=1+1,",
+    "Y, @SUM(1),-2",
+    `Z;,"+3"`,
+    "Roy, père et fils",
+    "Hoogh, 't Zand",
+  ]
+  with_server(() => {
+    owner = open_loire().owner
+    for name in names {
+      wine = create(owner, "/wines", json.object().put("name", name).finish())
+      _ = offer_to_shops(owner, wine, 2020, 20)
+    }
+
+    grid = fetch_grid(owner)
+    expect grid.column("name")[1..5] == ["X,'=1+1,", "X,''=1+1,", "Y,' @SUM(1),'-2", `Z;,'"+3"`]
+    expect grid.column("name")[5..] == names[4..]
+    expect send_grid(owner, grid).is_empty()
+
+    for id in grid.column("id") {
+      wine = owner.get("/bottles/{id}").text_at("wine_id")
+      for path in ["/bottles/{id}", "/wines/{wine}"] { expect owner.delete(path).status() == 204 }
+    }
+
+    expect send_grid(owner, grid.only(grid.rows[0][2..])) == ["wines_added 7", "bottles_added 7"]
+    wines = owner.get("/wines")
+    expect List.filled_by(7, at => wines.text_at("wines.{at}.name")) == ["Vouvray"] + names
+  })
+}
+
 // The next two tests find each route by themselves, including any that's added later.
 fn set_up_team(name: Str) -> access_test.Customer {
   owner = open_cellar()
