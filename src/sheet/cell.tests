@@ -56,6 +56,17 @@ test "any text reads back as it was" (text: Text, start: Int) {
   expect unmarked(marked(whole)) == whole
 }
 
+test "every short text reads back as it was, and is only marked inside if it has a sign" {
+  var texts: List<Text> = [""]
+  for _ in 0..5 {
+    texts = texts.flat_map(text => `,; "'=a1`.char_list().map(c => "{text}{c}"))
+    for text in texts {
+      expect unmarked(marked(text)) == text
+      expect text.contains("=") or marked(text) == text or marked(text) == "'{text}"
+    }
+  }
+}
+
 test unmarked {
   "'t Hoogh" => "'t Hoogh"
   "'1855"    => "1855"

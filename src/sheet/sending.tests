@@ -58,6 +58,55 @@ test "a fetched sheet that's sent back changes nothing, whatever its values" (
   expect state.bottles.all().to_list() == before.bottles.all().to_list()
 }
 
+// What texts are drawn from, to try their marks.
+table Piece | text: Str {
+  comma     | ","
+  semicolon | ";"
+  space     | " "
+  quote     | `"`
+  mark      | "'"
+  equals    | "="
+  plus      | "+"
+  minus     | "-"
+  at        | "@"
+  wide      | "＝"
+  letter    | "é"
+  digit     | "1"
+}
+
+type Pieces = List<Piece> where it.size > 0
+
+fn has_formula(sheet: Str, separators: AsciiSet) -> Bool {
+  sheet.lines().any(line => line.split_in(separators).any(cell => {
+    start = cell.trim_chars(ascii_set(` "`))
+    ["=", "+", "-", "@", "＝"].any(sign => start.starts_with(sign))
+  }))
+}
+
+test "no text gives a formula, however its sheet is split, and the sheet goes back unchanged" (
+  texts: [Pieces; 4],
+) {
+  labels = texts.map(pieces => saved(pieces.map(piece => "{piece.text}").join("")))
+  details: List<Details> = labels[2..].map(label => Map.of_pairs([("producer", Value.text(label))]))
+  var state = empty_cellar()
+  state.wines.put("w", Wine { name: labels[0], details: details[0] })
+  state.bottles.put("b", Bottle {
+    wine_id: "w",
+    vintage: none,
+    size: labels[1],
+    details: details[1],
+    stock: 0,
+    prices: Prices { shop: 9.9 },
+  })
+
+  sheet = fetching.write(state)
+  for separators in [ascii_set(";"), ascii_set(","), ascii_set(";,")] {
+    expect not has_formula(sheet, separators)
+  }
+
+  expect send(edit state, sheet) == Counts {}
+}
+
 test "two wines that an earlier release left the same are no fault, and the first is joined" {
   var state = empty_cellar()
   expect send(edit state, "name;size\nAnjou;Demie\nBrouilly;Demie") is not none
