@@ -23,6 +23,8 @@
 17. A template without `join_vintages` gives each bottle its own line, and prints the text that it did before that setting existed.
 18. A start that changes no account doesn't use up its name.
 19. A sheet never adds a wine that differs from one in the cellar only in columns that it leaves out.
+20. Whether a fetched sheet is split at semicolons, commas or both, no text gives a cell that starts with a formula's sign, even after spaces or double quotes.
+21. Any text is read from a sheet just as it was before it was marked.
 
 ## Other rules that a user would notice
 - One server holds one cellar. Lists aren't public, since they show trade prices.
@@ -54,7 +56,8 @@
 - Two wines can't have the same name and details, and a wine has each vintage in each size once.
 - A field can't be removed while a wine, a bottle or a template uses it, or changed so that their values no longer fit. A wine can't be removed while it has bottles.
 - A sheet marks text with a ' if it starts with =, +, -, @ or ', or reads as a number, a date or a truth value in French or English. So is a number of over 11 characters, which Excel would round. A plain 1855 isn't.
-- Reading removes a leading ' from such text, and from any that has a digit. Elsewhere it's part of the text, as in 't Hoogh.
+- Reading removes a leading ' from such text, and from any that has a digit. Any other leading ' is part of the text, as in 't Hoogh.
+- Inside a text, a formula's mark goes straight after the comma or semicolon, as in `Brut,' +5`. One that already has a ' there gets another, and reading removes one. A negative number isn't text, and isn't marked for its sign.
 - A sheet's numbers have no exponent and no separator between thousands. A cell of spaces isn't empty, and is refused.
 - A cell that's as fetched isn't checked again, so a value that an earlier release saved stays as it is. Two wines that such a release left with the same name and details aren't duplicates unless the sheet changes one, and a new bottle joins the first.
 - A row with more or fewer cells than the header is `unreadable`, and so is an empty file. If the header is faulty, no other row is looked at.

@@ -148,7 +148,7 @@ A `PATCH` keeps what it leaves out, and a null removes a price, a detail or a vi
 
 **A page has to have room for any bottle:** the two title lines, all of its headings as they'd print at the top of a page, with "(suite)" on those that began earlier, and its own lines. That holds whether or not a page would start there. Otherwise the reply is 422 `page_too_short`, with the `bottle_id` that needs most (the first in the list, on a tie) and its `lines_needed`. A shared line counts as its oldest bottle's. Above 500, the message says to widen the page or print fewer details.
 
-**A sheet** has a row for each bottle. Its columns are `id`, `stamp`, `name`, `vintage`, `size`, `stock`, `price.restaurant`, `price.shop` and `price.private`, then `wine.F` and `bottle.F` for each field F. Text that a spreadsheet would run or alter has a leading ', which reading removes.
+**A sheet** has a row for each bottle. Its columns are `id`, `stamp`, `name`, `vintage`, `size`, `stock`, `price.restaurant`, `price.shop` and `price.private`, then `wine.F` and `bottle.F` for each field F. Text that a spreadsheet would run or alter has a leading ', which reading removes. So does a formula after a comma or a semicolon, as in `X,'=1+1,`, in case the file is split there.
 - A sheet that's sent may have up to 16 MB, so send a larger one with fewer columns or in parts. It's saved whole or not at all, and never removes a wine or a bottle.
 - Columns come in any order. One that's left out keeps its values, and an empty cell removes its value. A decimal point will do for a comma, but a price can't have three decimals.
 - A row with an `id` changes that bottle and its wine, and needs its `stamp`. A `stock` that's as fetched leaves the stock alone.
@@ -216,7 +216,7 @@ A cellar may have 30 fields of its own, 100 templates, 20,000 wines and 20,000 k
 - That the routes save what was sent, pick the named template, and send the list or its refusal, with the right message and headers.
 - That a field in use can't be removed.
 - Signing in, and who may manage staff.
-- What a fetched sheet holds, with its leading ' marks, and that sending it back unedited changes nothing.
+- What a fetched sheet holds, with its ' marks, that reading removes just those, and that sending it back unedited changes nothing.
 - How a sent sheet's cells are read, that what's read is what's saved, and its counts, previews and retries. That it's saved whole, through crashes and beside other requests.
 
 One test reads generated lists back from their printed text and holds them against the cellar, with filters, numbers and the owner's orderings. Another holds each customer's list against a plain record of what staff did, on a simulated server. The largest cellar is run through the real one. Generated sheets are held against a plain model of the rules, but none has been opened in a real spreadsheet.

@@ -1,7 +1,7 @@
 // How a value is written in a spreadsheet's cell, and read from one.
 //
-// `csv.Writer.for_people` isn't used, since it quotes each decimal comma, puts marks inside a text
-// as well as before it, and leaves French dates to be converted.
+// `csv.Writer.for_people` isn't used, since it quotes each decimal comma, and leaves French dates
+// to be converted.
 import text_search
 import /src/cellar { Euros, Price }
 import /src/field { Number }
@@ -11,6 +11,8 @@ import /src/label
 const max_number_width = 11
 
 const formula_signs: List<Text> = ["=", "+", "-", "@", "＝", "＋", "－", "＠"]
+const separators = ascii_set(",;")
+const spaces_and_quotes = ascii_set(` "`)
 const truth_values: List<Text> = ["true", "false", "vrai", "faux"]
 
 // A spreadsheet takes three or more of a month's first letters for that month.
@@ -19,9 +21,17 @@ const months = """
   january february march april may june july august september october november december
   """
 
-// Puts a ' before text that a spreadsheet would run or alter.
+// Puts a ' before text that a spreadsheet would run or alter. It may split the text at a comma or a
+// semicolon too, so a formula that follows one is also marked.
 pub fn marked(text: Str) -> Text {
-  if is_at_risk(text) { "'{text}" } else { text }
+  var cell: Text = if is_at_risk(text) { "'" } else { "" }, rest = text
+  while rest.find_in(separators) is some(at) {
+    cell.add(rest[..at + 1])
+    rest = rest[at + 1..]
+    if starts_formula(rest) { cell.push('\'') }
+  }
+
+  cell + rest
 }
 
 // The same, for a cell that's meant to be taken as a number.
@@ -29,15 +39,34 @@ pub fn marked_number(text: Str) -> Text {
   if text.size > max_number_width { "'{text}" } else { text }
 }
 
-// Removes the mark. People also put one before their own figures, but that of 't Hoogh is kept.
-pub fn unmarked(cell: Str) -> Str {
-  text = cell.strip_prefix("'") else return cell
-  if is_at_risk(text) or has_digit(text) { text } else { cell }
+// Removes the marks. People also put one before their own figures, but that of 't Hoogh is kept.
+pub fn unmarked(cell: Str) -> Text {
+  whole = unmarked_inside(cell)
+  text = whole.strip_prefix("'") else return whole
+  if is_at_risk(text) or has_digit(text) { text } else { whole }
+}
+
+fn unmarked_inside(cell: Str) -> Text {
+  var text = "", rest = cell
+  while rest.find_in(separators) is some(at) {
+    text.add(rest[..at + 1])
+    rest = rest[at + 1..]
+    if starts_formula(rest) { rest = rest.trim_prefix("'") }
+  }
+
+  text + rest
+}
+
+// A formula that already has apostrophes counts too, so that reading never takes one of the text's
+// own for a mark.
+fn starts_formula(text: Str) -> Bool {
+  start = text.skip(text.skip(0, "'"), spaces_and_quotes)
+  formula_signs.any(sign => text[start..].starts_with(sign))
 }
 
 fn is_at_risk(text: Str) -> Bool {
   text.starts_with("'")
-    or formula_signs.any(sign => text.starts_with(sign))
+    or starts_formula(text)
     or truth_values.any(word => text.equals_no_case_ascii(word))
     or (has_digit(text) and not is_plain_integer(text) and reads_as_figure(text))
 }

@@ -43,8 +43,9 @@ test "other text is written as it is" {
     "1er Cru",
     "Mars",
     "Clos d'Or",
-    "Brut, +5",
-    "a;=b",
+    "Roy, père et fils",
+    "Hoogh, 't Zand",
+    `"A" - B`,
     "0193040506070e0901930405060708e9",
   )
   expect marked(text) == text and unmarked(text) == text
@@ -65,6 +66,12 @@ test "every short text reads back as it was, and is only marked inside if it has
       expect text.contains("=") or marked(text) == text or marked(text) == "'{text}"
     }
   }
+}
+
+test marked {
+  "Brut, +5" => "Brut,' +5"
+  "a;=b"     => "a;'=b"
+  `" =1,'-2` => `'" =1,''-2`
 }
 
 test unmarked {
