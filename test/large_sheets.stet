@@ -61,5 +61,11 @@ fn main() {
   priced = [copy rows[0]] + rows[1..].map(row => with_private_price(row))
   expect_counts(api, priced.join("\r\n"), Counts { bottles_changed: 20_000 })
 
+  _ = call(api, "PUT", "/fields/region", `{}`)
+  stamps = fetch_rows(api)[1..].map(row => row.split(';').list()[..2].join(";"))
+  delivery = "id;stamp;stock;wine.region\n" + stamps.map(row => "{row};6;Loire\n").join("")
+  expect_counts(api, delivery, Counts { wines_changed: 19_999, bottles_changed: 20_000 })
+  expect_refusal(api, "/sheet", new_wines(800_000), 422, `"row":101,"error":"ambiguous"`)
+
   if exec.stop(server, :term, 30s) is not :exited(0) { panic("the server didn't stop cleanly") }
 }
