@@ -1,7 +1,7 @@
 # Notes
 
 ## Open questions about the spec
-- Should vintages at one price share a line even if they differ in a detail that the list prints, such as 12,5° and 13°? The ticket asks only for one size and price. But that line would lose a detail, or give one to the wrong vintage, which rule 3 forbids. So they keep their own lines.
+None.
 
 ## Rules that must always hold
 1. Every qualifying bottle is on the list exactly once, and no other bottle is.

@@ -108,7 +108,7 @@ Both reply `{"wines_added":0,"wines_changed":0,"bottles_added":0,"bottles_change
 
 ## Routes
 
-The owner can do all that staff can. An error has an `error` code, a `message`, and often the `field` that's wrong. A write that repeats an `idempotency-key` header isn't done twice.
+The owner can do all that staff can. An error has an `error` code, a `message`, and often the `field` that's wrong. A write that repeats an `idempotency-key` header isn't done twice. A key lasts a day, so a retry after that is done again.
 
 | Who | Route | Body or reply |
 |-|-|-|
@@ -152,7 +152,7 @@ A `PATCH` keeps what it leaves out, and a null removes a price, a detail or a vi
 - A sheet that's sent may have up to 16 MB, so send a larger one with fewer columns or in parts. It's saved whole or not at all, and never removes a wine or a bottle.
 - Columns come in any order. One that's left out keeps its values, and an empty cell removes its value. A decimal point will do for a comma, but a price can't have three decimals.
 - A row with an `id` changes that bottle and its wine, and needs its `stamp`. A `stock` that's as fetched leaves the stock alone.
-- A row with no `id` adds a bottle, and needs a name and a size. It joins the wine that has that name and those details once the sheet's changes are made, or else a new one.
+- A row with no `id` adds a bottle, and needs a name and a size. It joins the wine that has that name and those details once the sheet's changes are made, or else a new one, unless it's `ambiguous`.
 
 A quota gives 409. Other faults give 422 `bad_sheet`, whose `problems` has the first 100 faulty rows. Each has its `row` (the header is 1), a `message`, the `column` if one is at fault, and an `error`:
 
@@ -169,7 +169,7 @@ A quota gives 409. Other faults give 422 `bad_sheet`, whose `problems` has the f
 
 An ordinary sheet of 20,000 rows takes about 0.2 s either way. Other writes, such as sales, wait while one is checked and saved. With every value at its 200 bytes, a fetched sheet is 250 MB and takes 2 s, and changing all of its rows takes about 5 s.
 
-A cellar may have 30 fields of its own, 100 templates, 20,000 wines and 20,000 kinds of bottle. With every value at its 200 bytes and the narrowest page, the longest list is about 650 MB of JSON, and takes up to ten seconds and 2.7 GB of memory. A server with too little memory for a list answers 507.
+A cellar may have 30 fields of its own, 100 templates, 20,000 wines and 20,000 kinds of bottle. With every value at its 200 bytes and the narrowest page, the longest list is about 650 MB of JSON, needs 2.7 GB of memory, and may take over ten seconds. A server with too little memory for a list answers 507 or 503. It may give that 503 on every try, despite its `Retry-After`.
 
 ## What's proved, and what isn't
 
@@ -193,9 +193,9 @@ A cellar may have 30 fields of its own, 100 templates, 20,000 wines and 20,000 k
 **Proved of the server:**
 - Every route needs a caller who's signed in, except for logging in and the health check.
 - No route lets anyone but the owner change a field or a template, or leaves a bottle without its wine. Both are also checked on every change.
-- If `OWNER_NAME` names an owner's account, every other owner is chosen for removal, and no staff are. If it names a staff member's, nobody is. Making or finding that account, and removing the others for good before any request, are only tested.
+- If `OWNER_NAME` names an owner's account, every other owner is chosen for removal, and no staff are. If it names a staff member's, nobody is. Making or finding that account, keeping a refused name free, and removing the others for good before any request, are only tested.
 - A sale or a delivery changes that bottle's stock by exactly its amount, and no price or other bottle. It's refused just when there's no such bottle, or the stock would be below 0 or above 1,000,000. That's proved of the step that saves it. That it counts once, through retries, crashes and other sales, is only tested.
-- A sheet's row with an id is taken only if its stamp matches the bottle and its wine, stock aside. It changes the stock only if the stamp has the present stock too. That a stamp covers every value, and is held against the right bottle as it is now, is only tested. That different values get different stamps rests on SHA-256.
+- A sheet's row with an id is taken only if its stamp matches the bottle and its wine, stock aside. It changes the stock only if the stamp has the present stock too, and the present count of that stock's changes. That every change is counted, and that a stamp covers every value and is held against the right bottle as it is now, are only tested. That different values get different stamps rests on SHA-256.
 - A name and details that match one of the cellar's wines in the sheet's columns are found to be `ambiguous`, unless they match a wine exactly, and then they never are. That's proved of the step that finds them. Giving it the right wines and columns, and refusing the rows that have them, are only tested.
 - A sheet removes no wine or bottle, and changes nothing if a faulty row is found. Finding the faulty rows is only tested.
 
@@ -217,6 +217,6 @@ A cellar may have 30 fields of its own, 100 templates, 20,000 wines and 20,000 k
 - That a field in use can't be removed.
 - Signing in, and who may manage staff.
 - What a fetched sheet holds, with its ' marks, that reading removes just those, and that sending it back unedited changes nothing.
-- How a sent sheet's cells are read, that what's read is what's saved, and its counts, previews and retries. That it's saved whole, through crashes and beside other requests.
+- How a sent sheet's cells are read, that what's read is what's saved, and its counts, previews, query parameters and retries. That it's saved whole, through crashes and beside other requests.
 
 One test reads generated lists back from their printed text and holds them against the cellar, with filters, numbers and the owner's orderings. Another holds each customer's list against a plain record of what staff did, on a simulated server. The largest cellar is run through the real one. Generated sheets are held against a plain model of the rules, but none has been opened in a real spreadsheet.
