@@ -6,151 +6,28 @@ import server/access_test
 import server/request_search
 import server/scenarios { TestClient, anonymous, as_user, kill, power_loss, start }
 import ./list/paging { SentLine }
+import ./scenes/helpers/cellars { create }
+import ./scenes/helpers/people { hire, log_in }
 import ./sheet/problem { Problem }
 import ./template { Customer }
 
 with scenarios
 
-fn with_server(scene: fn()) {
-  scenarios.run(main, settings: ["OWNER_NAME=owner", "OWNER_PASSWORD=owner password"], scene)
+// Runs a scene on a new server, whose owner is odile.
+pub fn with_server(scene: fn()) {
+  scenarios.run(main, settings: ["OWNER_NAME=odile", "OWNER_PASSWORD=odile password"], scene)
 }
 
-fn try_login(name: Str) -> scenarios.Reply {
-  anonymous().post("/login", "name={name}&password={name}+password", :form)
+// Runs a scene on a server that has yet to be started. It starts as the earlier releases did, until
+// a start sets RELEASE to "this".
+pub fn with_earlier_release(scene: fn()) {
+  scenarios.run(either_release, autostart: false, settings: ["RELEASE=earlier"], scene)
 }
 
-fn log_in(name: Str) -> TestClient { as_user(name).with_login(try_login(name)) }
-
-fn hire(owner: TestClient, name: Str) -> TestClient {
-  body = json.object().put("name", name).put("password", "{name} password").finish()
-  expect owner.post("/staff", body).status() == 201
-  log_in(name)
-}
-
-test "the owner defines a field, and a stranger can't" {
-  with_server(() => {
-    body = `{"order":["Champagne"," Loire"]}`
-    expect anonymous().put("/fields/region", body).status() == 401
-    expect log_in("owner").put("/fields/region", body).json_at("order") == `["Champagne","Loire"]`
-  })
-}
-
-test "a field that makes no sense is refused" {
-  with_server(() => {
-    owner = log_in("owner")
-    for (name, body, code) in [
-      ("vintage", `{}`, "built_in"),
-      ("size", `{"kind":"number"}`, "size_is_text"),
-      ("alcohol", `{"kind":"number","order":["12"]}`, "numbers_have_no_order"),
-      ("colour", `{"kind":"choice"}`, "no_choices"),
-      ("region", `{"order":["Loire","Loire "]}`, "repeated_value"),
-    ] {
-      reply = owner.put("/fields/{name}", body)
-      expect reply.status() == 400 and reply.text_at("error") == code
-    }
-  })
-}
-
-test "an owner who has all 30 fields can still order the sizes" {
-  with_server(() => {
-    owner = log_in("owner")
-    for i in 0..30 { expect owner.put("/fields/field{i}", `{}`).status() == 200 }
-    expect owner.put("/fields/size", `{"order":["Demie","Magnum"]}`).status() == 200
-    expect owner.put("/fields/region", `{}`).status() == 409
-  })
-}
-
-test "staff can't do the owner's work, and lose their access when they're removed" {
-  with_server(() => {
-    owner = log_in("owner")
-    ann = hire(owner, "ann")
-    id = owner.get("/staff").text_at("staff.0.id")
-    expect ann.put("/fields/region", `{}`).status() == 403
-    expect ann.post("/staff", `{"name":"bo","password":"bo password"}`).status() == 403
-    expect ann.delete("/staff/{id}").status() == 403
-
-    expect owner.delete("/staff/{id}").status() == 204
-    expect ann.post("/logout", "").status() == 401
-    expect owner.get("/staff").int_at("staff.size") == 0
-  })
-}
-
-test "a new password replaces the one that the owner chose" {
-  with_server(() => {
-    ann = hire(log_in("owner"), "ann")
-    body = `{"old_password":"ann password","new_password":"known only to her"}`
-    expect ann.post("/password", body).status() == 200
-    expect anonymous().post("/login", `{"name":"ann","password":"ann password"}`).status() == 401
-    expect anonymous().post("/login", `{"name":"ann","password":"known only to her"}`).status()
-      == 200
-  })
-}
-
-fn start_as(name: Str) {
-  start(["OWNER_NAME={name}", "OWNER_PASSWORD={name} password"])
-}
-
-fn change_field(client: TestClient) -> Int { client.put("/fields/region", `{}`).status() }
-
-test "a new owner replaces the old one, and no later start undoes that" {
-  scenarios.run(main, autostart: false, () => {
-    start_as("odile")
-    odile = log_in("odile")
-    luc = hire(odile, "luc")
-
-    start_as("marc")
-    expect odile.get("/wines").status() == 401 and try_login("odile").status() == 401
-    marc = log_in("marc")
-    expect change_field(marc) == 200 and luc.get("/wines").status() == 200
-
-    for (name, password) in [
-      ("odile", "odile password"),
-      ("luc", "luc password"),
-      ("anne", "x"),
-      ("", ""),
-    ] {
-      start(["OWNER_NAME={name}", "OWNER_PASSWORD={password}"])
-      expect change_field(marc) == 200 and change_field(luc) == 403
-      expect try_login("odile").status() == 401
-    }
-  })
-}
-
-test "a replaced owner doesn't come back under another spelling of their name" {
-  spelling = each("élise", "E\u{301}lise", "ÉLISE")
-  with_server(() => {
-    start_as("Élise")
-    start_as("marc")
-    marc = log_in("marc")
-
-    start_as(spelling)
-    expect try_login(spelling).status() == 401 and change_field(marc) == 200
-  })
-}
-
-fn dismiss_first(owner: TestClient) {
-  expect owner.delete("/staff/{owner.get("/staff").text_at("staff.0.id")}").status() == 204
-}
-
-test "a name that was refused as a staff member's can be the owner's once they're removed" {
-  scenarios.run(main, autostart: false, () => {
-    start_as("odile")
-    odile = log_in("odile")
-    _ = hire(odile, "luc")
-    as_luc: List<Text> = ["OWNER_NAME=luc", "OWNER_PASSWORD=other password"]
-    start(as_luc)
-    dismiss_first(odile)
-
-    start(as_luc)
-    login = anonymous().post("/login", `{"name":"luc","password":"other password"}`)
-    expect login.status() == 200
-    luc = as_user("luc").with_login(login)
-    expect change_field(luc) == 200
-    expect change_field(odile) == 401 and try_login("odile").status() == 401
-
-    start_as("odile")
-    expect change_field(luc) == 200 and try_login("odile").status() == 401
-  })
+fn either_release() -> u8 {
+  if Env.get("RELEASE") != "earlier" { return main() }
+  earlier_release() catch _ { return 1 }
+  0
 }
 
 // Starts as the earlier releases did, which added an owner for each name and removed none.
@@ -170,155 +47,42 @@ fn earlier_release() {
   }
 }
 
-fn either_release() -> u8 {
-  if Env.get("RELEASE") != "earlier" { return main() }
-  earlier_release() catch _ { return 1 }
-  0
-}
-
-test "of two owners that an earlier release saved, only the named one is left" {
-  scenarios.run(either_release, autostart: false, settings: ["RELEASE=earlier"], () => {
-    start_as("odile")
-    start_as("marc")
-    (odile, marc) = (log_in("odile"), log_in("marc"))
-    expect change_field(odile) == 200
-
-    start(["RELEASE=this"])
-    expect change_field(odile) == 401 and change_field(marc) == 200
-  })
-}
-
-// Whom OWNER_NAME names. Odile is the first owner, and Luc is on her staff.
-table Named | login: Str {
-  odile     | "odile"
-  marc      | "marc"
-  anne      | "anne@example.com"
-  luc       | "luc"
-  nobody    | ""
-}
-
-type GivenPassword = valid | too_short | unset
-data Start { named: Named, in_capitals: Bool, password: GivenPassword }
-type Starts = List<Start> where it.size <= 3
-
-fn Start.settings(self) -> List<Text> {
-  name: Text = if @in_capitals { @named.login.upper_ascii() } else { @named.login }
-  password: Text = match @password {
-    :valid => "{@named.login} password"
-    :too_short => "x"
-    :unset => ""
-  }
-
-  ["OWNER_NAME={name}", "OWNER_PASSWORD={password}"]
-}
-
-test "after any starts there's an owner, those who were replaced can do nothing, and staff go on" (
-  earlier: Starts,
-  later: [Start; 5],
-) {
-  set_time_limit(5m)
-  scenarios.run(either_release, autostart: false, settings: ["RELEASE=earlier"], () => {
-    start_as("odile")
-    var clients: List<(Named, TestClient)> = [(:odile, log_in("odile"))]
-    var owners: List<Named> = [:odile]
-    luc = hire(clients[0].1, "luc")
-    wine = create(luc, "/wines", `{"name":"Fixin"}`)
-
-    for at, next in earlier + later {
-      is_earlier = at < earlier.size
-      power_loss()
-      start(next.settings() + [if is_earlier { "RELEASE=earlier" } else { "RELEASE=this" }])
-
-      is_new = next.named is not :luc | :nobody and clients.all(((who, _)) => who != next.named)
-      if is_new and next.password is :valid {
-        owners.push(next.named)
-        clients.push((next.named, log_in(next.named.login)))
-      }
-
-      if owners.has(next.named) and not is_earlier { owners = [next.named] }
-
-      expect clients.any(((_, client)) => change_field(client) == 200)
-      for (who, client) in clients {
-        status = if owners.has(who) { 200 } else { 401 }
-        expect change_field(client) == status and try_login(who.login).status() == status
-      }
-
-      expect luc.get("/wines/{wine}").status() == 200 and change_field(luc) == 403
-    }
-  })
-}
-
-type Obstacle = on_the_staff | stray_space | short_password | no_password | full_disk
-
-// Starts with that name for the owner, while something keeps their account from being made.
-fn start_in_vain(owner: TestClient, name: Str, spelling: Str, obstacle: Obstacle) {
-  match obstacle {
-    :on_the_staff => {
-      employee = hire(owner, name)
-      start_as(spelling)
-      start_as("{spelling} ")
-      expect change_field(employee) == 403
-      dismiss_first(owner)
-    }
-    :stray_space => start_as("{spelling} ")
-    :short_password => start(["OWNER_NAME={spelling}", "OWNER_PASSWORD=x"])
-    :no_password => start(["OWNER_NAME={spelling}", "OWNER_PASSWORD="])
-    :full_disk => {
-      kill()
-      scenarios.set_disk_fault(:full)
-      start_as(spelling)
-      scenarios.set_disk_fault(:ok)
-    }
-  }
-
-  expect owner.get("/staff").int_at("staff.size") == 0
-}
-
-test "starts that change no account don't use up their name, whatever stopped them" {
-  (name, spelling) =
-    each(("luc", "LUC"), ("Élise", "e\u{301}lise"), ("anne@example.com", "Anne@Example.com"))
-  obstacles = [each(Obstacle.all), each(Obstacle.all)]
+test "the owner defines a field, and a stranger can't" {
   with_server(() => {
-    owner = log_in("owner")
-    for obstacle in obstacles { start_in_vain(owner, name, spelling, obstacle) }
-
-    start_as(spelling)
-    expect change_field(owner) == 401 and change_field(log_in(spelling)) == 200
+    body = `{"order":["Champagne"," Loire"]}`
+    expect anonymous().put("/fields/region", body).status() == 401
+    expect log_in("odile").put("/fields/region", body).json_at("order") == `["Champagne","Loire"]`
   })
 }
 
-test "whatever fails during a start, the old owner is gone before a request is answered" {
+test "a field that makes no sense is refused" {
   with_server(() => {
-    first = log_in("owner")
-    simulate(() => start_as("marc"))
-
-    // A failure may have kept Marc's account from being made.
-    is_replaced = try_login("marc").status() == 200
-    expect change_field(first) == if is_replaced { 401 } else { 200 }
-
-    start([])
-    expect change_field(first) == 401 and change_field(log_in("marc")) == 200
-  })
-}
-
-test "a start that replaces nobody needs no room on the disk" {
-  names: List<Text> = ["owner", "luc", "marc", ""]
-  starts = [each(names), each(names)]
-  with_server(() => {
-    owner = log_in("owner")
-    _ = hire(owner, "luc")
-    for name in starts {
-      kill()
-      scenarios.set_disk_fault(:full)
-      start_as(name)
-      expect owner.get("/wines").status() == 200
+    owner = log_in("odile")
+    for (name, body, code) in [
+      ("vintage", `{}`, "built_in"),
+      ("size", `{"kind":"number"}`, "size_is_text"),
+      ("alcohol", `{"kind":"number","order":["12"]}`, "numbers_have_no_order"),
+      ("colour", `{"kind":"choice"}`, "no_choices"),
+      ("region", `{"order":["Loire","Loire "]}`, "repeated_value"),
+    ] {
+      reply = owner.put("/fields/{name}", body)
+      expect reply.status() == 400 and reply.text_at("error") == code
     }
+  })
+}
+
+test "an owner who has all 30 fields can still order the sizes" {
+  with_server(() => {
+    owner = log_in("odile")
+    for i in 0..30 { expect owner.put("/fields/field{i}", `{}`).status() == 200 }
+    expect owner.put("/fields/size", `{"order":["Demie","Magnum"]}`).status() == 200
+    expect owner.put("/fields/region", `{}`).status() == 409
   })
 }
 
 // Logs the owner in, and defines the fields that the other tests use.
 fn open_cellar() -> TestClient {
-  owner = log_in("owner")
+  owner = log_in("odile")
   for (name, body) in [
     ("region", `{"order":["Champagne","Loire","Bourgogne"]}`),
     ("colour", `{"kind":"choice","order":["Blanc","Rouge"]}`),
@@ -330,12 +94,6 @@ fn open_cellar() -> TestClient {
   }
 
   owner
-}
-
-fn create(client: TestClient, path: Str, body: Str) -> Text {
-  reply = client.post(path, body)
-  expect reply.status() == 201
-  reply.text_at("id")
 }
 
 const chablis =
@@ -1060,7 +818,7 @@ test "whatever staff do, each customer's list agrees with a plain record of it" 
 data Huet { owner: TestClient, ann: TestClient, wine: Text, a: Text, b: Text }
 
 fn open_huet() -> Huet {
-  owner = log_in("owner")
+  owner = log_in("odile")
   expect owner.put("/fields/producer", `{"prefix":"Domaine "}`).status() == 200
   expect owner.put("/fields/alcohol", `{"kind":"number"}`).status() == 200
   ann = hire(owner, "ann")
@@ -1434,7 +1192,7 @@ fn define_producer_and_region(owner: TestClient) {
 }
 
 fn open_loire() -> Loire {
-  owner = log_in("owner")
+  owner = log_in("odile")
   define_producer_and_region(owner)
   wine = create(owner, "/wines", `{"name":"Vouvray","details":{"region":"Loire"}}`)
   a = create(owner, "/wines/{wine}/bottles", `{"vintage":2019,"size":"75 cl","prices":{"shop":20}}`)
