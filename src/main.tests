@@ -6,8 +6,11 @@ import server/access_test
 import server/request_search
 import server/scenarios { TestClient, anonymous, as_user, kill, power_loss, start }
 import ./list/paging { SentLine }
-import ./scenes/helpers/cellars { create }
-import ./scenes/helpers/people { hire, log_in }
+import ./scenes/helpers/cellars {
+  add_chablis, add_wine, chablis_details, create, deliver, move_stock, open_cellar, sell, set_stock,
+  shop_price, stock_of,
+}
+import ./scenes/helpers/people { hire, log_in, with_key }
 import ./sheet/problem { Problem }
 import ./template { Customer }
 
@@ -45,207 +48,6 @@ fn earlier_release() {
       store: database.upkeep(),
     )
   }
-}
-
-test "the owner defines a field, and a stranger can't" {
-  with_server(() => {
-    body = `{"order":["Champagne"," Loire"]}`
-    expect anonymous().put("/fields/region", body).status() == 401
-    expect log_in("odile").put("/fields/region", body).json_at("order") == `["Champagne","Loire"]`
-  })
-}
-
-test "a field that makes no sense is refused" {
-  with_server(() => {
-    owner = log_in("odile")
-    for (name, body, code) in [
-      ("vintage", `{}`, "built_in"),
-      ("size", `{"kind":"number"}`, "size_is_text"),
-      ("alcohol", `{"kind":"number","order":["12"]}`, "numbers_have_no_order"),
-      ("colour", `{"kind":"choice"}`, "no_choices"),
-      ("region", `{"order":["Loire","Loire "]}`, "repeated_value"),
-    ] {
-      reply = owner.put("/fields/{name}", body)
-      expect reply.status() == 400 and reply.text_at("error") == code
-    }
-  })
-}
-
-test "an owner who has all 30 fields can still order the sizes" {
-  with_server(() => {
-    owner = log_in("odile")
-    for i in 0..30 { expect owner.put("/fields/field{i}", `{}`).status() == 200 }
-    expect owner.put("/fields/size", `{"order":["Demie","Magnum"]}`).status() == 200
-    expect owner.put("/fields/region", `{}`).status() == 409
-  })
-}
-
-// Logs the owner in, and defines the fields that the other tests use.
-fn open_cellar() -> TestClient {
-  owner = log_in("odile")
-  for (name, body) in [
-    ("region", `{"order":["Champagne","Loire","Bourgogne"]}`),
-    ("colour", `{"kind":"choice","order":["Blanc","Rouge"]}`),
-    ("producer", `{}`),
-    ("alcohol", `{"kind":"number","suffix":" % vol."}`),
-    ("size", `{"order":["Demie","75 cl","Magnum"]}`),
-  ] {
-    expect owner.put("/fields/{name}", body).status() == 200
-  }
-
-  owner
-}
-
-const chablis =
-  `{"name":"Chablis","details":{"region":"Bourgogne","colour":"Blanc","producer":"Droin"}}`
-
-test "staff add, change and remove a wine" {
-  with_server(() => {
-    ann = hire(open_cellar(), "ann")
-    id = create(ann, "/wines", chablis)
-    expect ann.post("/wines", chablis).text_at("error") == "duplicate"
-
-    expect ann.patch("/wines/{id}", `{"details":{"producer":null,"alcohol":12.5}}`).status() == 200
-    expect ann.get("/wines").json_at("wines.0.details")
-      == `{"region":"Bourgogne","colour":"Blanc","alcohol":12.500}`
-
-    expect ann.delete("/wines/{id}").status() == 204
-    expect ann.get("/wines/{id}").status() == 404
-  })
-}
-
-test "a wine's details have to fit the owner's fields" {
-  with_server(() => {
-    owner = open_cellar()
-    for (details, code) in [
-      (`{"grape":"Gamay"}`, "unknown_field"),
-      (`{"vintage":2020}`, "unknown_field"),
-      (`{"colour":"Bleu"}`, "bad_value"),
-      (`{"alcohol":"13"}`, "bad_value"),
-      (`{"region":21}`, "bad_value"),
-    ] {
-      reply = owner.post("/wines", `{"name":"Morgon","details":` + details + "}")
-      expect reply.status() == 400 and reply.text_at("error") == code
-    }
-  })
-}
-
-test "a field can't be changed or removed from under its values" {
-  with_server(() => {
-    owner = open_cellar()
-    _ = create(owner, "/wines", chablis)
-    expect owner.put("/fields/colour", `{"kind":"choice","order":["Rouge"]}`).status() == 409
-    expect owner.put("/fields/region", `{"kind":"number"}`).status() == 409
-    expect owner.delete("/fields/region").status() == 409
-    expect owner.delete("/fields/size").status() == 400
-
-    expect owner.put("/fields/region", `{"order":["Jura"]}`).status() == 200
-    expect owner.delete("/fields/alcohol").status() == 204
-    expect not owner.get("/fields").contains("alcohol")
-  })
-}
-
-fn add_chablis(client: TestClient, stock: Int) -> Text {
-  wine = create(client, "/wines", chablis)
-  prices = json.object().put("restaurant", 18).put("private", 29)
-  body = json.object()
-    .put("vintage", 2022)
-    .put("size", "75 cl")
-    .put("stock", stock)
-    .object("prices", prices)
-  create(client, "/wines/{wine}/bottles", body.finish())
-}
-
-test "staff change one price and leave the rest, and that survives a crash" {
-  with_server(() => {
-    ann = hire(open_cellar(), "ann")
-    id = add_chablis(ann, 12)
-    expect ann.patch("/bottles/{id}", `{"prices":{"shop":21.5,"private":null}}`).status() == 200
-
-    kill()
-    start([])
-    bottle = ann.get("/bottles/{id}")
-    expect bottle.json_at("prices") == `{"restaurant":18.00,"shop":21.50}`
-    expect bottle.int_at("stock") == 12
-  })
-}
-
-test "a price, a count or a year that's out of range is refused" {
-  with_server(() => {
-    owner = open_cellar()
-    id = add_chablis(owner, 12)
-    for body in [
-      `{"prices":{"shop":0}}`,
-      `{"prices":{"shop":9.999}}`,
-      `{"prices":{"shop":1000000.01}}`,
-      `{"prices":{"friend":5}}`,
-      `{"stock":-1}`,
-      `{"vintage":22}`,
-      `{"details":{"colour":"Bleu"}}`,
-    ] {
-      expect owner.patch("/bottles/{id}", body).status() == 400
-    }
-
-    for change in [-13, 999_989, Int.max_value(), Int.min_value()] {
-      expect owner.post("/bottles/{id}/stock", json.object().put("change", change).finish())
-          .status()
-        == 409
-    }
-  })
-}
-
-test "a bottle can't be entered twice, or lose its wine or its size" {
-  with_server(() => {
-    owner = open_cellar()
-    id = add_chablis(owner, 12)
-    wine = owner.get("/bottles/{id}").text_at("wine_id")
-    expect owner.post("/wines/{wine}/bottles", `{"vintage":2022,"size":"75  cl"}`).status() == 409
-    expect owner.get("/wines/{wine}/bottles").int_at("bottles.size") == 1
-    expect owner.delete("/wines/{wine}").status() == 409
-
-    only_magnums = `{"kind":"choice","order":["Magnum"]}`
-    expect owner.put("/fields/size", only_magnums).status() == 409
-    expect owner.delete("/bottles/{id}").status() == 204
-    expect owner.put("/fields/size", only_magnums).status() == 200
-    expect owner.post("/wines/{wine}/bottles", `{"size":"75 cl"}`).text_at("field") == "size"
-    expect owner.delete("/wines/{wine}").status() == 204
-  })
-}
-
-test "when two people sell the last case while a third changes its price, one sale and the price are kept" {
-  with_server(() => {
-    owner = open_cellar()
-    sellers = [hire(owner, "ann"), hire(owner, "bo")]
-    id = add_chablis(owner, 7)
-    statuses = simulate(only: [], () => tasks.map_index(3, i => {
-      if i == 2 {
-        return owner.patch("/bottles/{id}", `{"prices":{"shop":20}}`).status()
-      }
-
-      sellers[i].post("/bottles/{id}/stock", `{"change":-6}`).status()
-    }))
-
-    expect statuses.sorted() == [200, 200, 409]
-    bottle = owner.get("/bottles/{id}")
-    expect bottle.int_at("stock") == 1 and bottle.json_at("prices.shop") == "20.00"
-  })
-}
-
-fn sell_one(client: TestClient, id: Str, sale: Int) -> scenarios.Reply {
-  client.with_header("idempotency-key", "sale-{sale}").post("/bottles/{id}/stock", `{"change":-1}`)
-}
-
-test "whatever fails, an acknowledged sale is kept and a retry doesn't count it twice" {
-  with_server(() => {
-    owner = open_cellar()
-    id = add_chablis(owner, 12)
-    replies = simulate(() => tasks.map_index(3, sale => sell_one(owner, id, sale)))
-    acknowledged = replies.count(reply => reply.end is :status(200))
-    expect owner.get("/bottles/{id}").int_at("stock") <= 12 - acknowledged
-
-    for sale in 0..3 { expect sell_one(owner, id, sale).status() == 200 }
-    expect owner.get("/bottles/{id}").int_at("stock") == 9
-  })
 }
 
 // A restaurants' template, with more members of its JSON.
@@ -710,27 +512,6 @@ test "a vintage keeps its own line if the list prints a detail in which it diffe
   })
 }
 
-test "a field can't be changed or removed from under a bottle's own detail" {
-  with_server(() => {
-    owner = open_cellar()
-    id = add_chablis(owner, 12)
-    expect owner.patch("/bottles/{id}", `{"details":{"alcohol":12.5}}`).status() == 200
-    expect owner.put("/fields/alcohol", `{"kind":"text"}`).status() == 409
-    expect owner.delete("/fields/alcohol").status() == 409
-
-    expect owner.patch("/bottles/{id}", `{"details":{"alcohol":null}}`).status() == 200
-    expect owner.delete("/fields/alcohol").status() == 204
-  })
-}
-
-test "a wine that doesn't exist has no bottles, and can't be given one" {
-  with_server(() => {
-    owner = open_cellar()
-    expect owner.get("/wines/lost/bottles").status() == 404
-    expect owner.post("/wines/lost/bottles", `{"size":"75 cl"}`).status() == 404
-  })
-}
-
 type Slot = Int where 0 <= it <= 2
 type WholeEuros = Int where 1 <= it <= 999
 type Change = Int where -3 <= it <= 3
@@ -918,17 +699,6 @@ fn summary(reply: scenarios.Reply) -> List<Text> {
 
 fn send_grid(client: TestClient, grid: Grid) -> List<Text> {
   summary(send_sheet(client, grid.text()))
-}
-
-fn stock_of(client: TestClient, id: Str) -> Int { client.get("/bottles/{id}").int_at("stock") }
-
-fn shop_price(client: TestClient, id: Str) -> Text {
-  client.get("/bottles/{id}").json_at("prices.shop")
-}
-
-fn sell(client: TestClient, id: Str, count: Int) {
-  expect client.post("/bottles/{id}/stock", json.object().put("change", -count).finish()).status()
-    == 200
 }
 
 test "a sheet that's sent back unedited changes nothing, and a stranger can't send one" {
@@ -1145,12 +915,12 @@ fn repriced(client: TestClient, euros: Int) -> Grid {
 test "of two sheets at once, one is saved, while a sale stands and a list shows all or none of it" {
   with_server(() => {
     Huet { owner, ann, a, b, .. } = open_huet()
-    sell(ann, b, -1)
+    deliver(ann, b, 1)
     lay_out_for_shops(owner, [])
     sheets = [repriced(ann, 70).text(), repriced(ann, 71).text()]
     replies = simulate(only: [], () => tasks.map_index(4, i => match i {
       0 | 1 => send_sheet(ann, sheets[i])
-      2 => sell_one(owner, a, 0)
+      2 => move_stock(with_key(owner, "sale"), a, -1)
       else => owner.get("/lists/shops/text")
     }))
 
@@ -1199,10 +969,6 @@ fn open_loire() -> Loire {
   Loire { owner, wine, a }
 }
 
-fn set_stock(client: TestClient, id: Str, stock: Int) {
-  expect client.patch("/bottles/{id}", json.object().put("stock", stock).finish()).status() == 200
-}
-
 test "a sheet that's sent again doesn't bring back the bottles that were sold" {
   with_server(() => {
     Loire { owner, a, .. } = open_loire()
@@ -1229,7 +995,7 @@ test "a stock that has come back has changed, and one that a request left alone 
   with_server(() => {
     Loire { owner, a, .. } = open_loire()
     var grid = fetch_grid(owner)
-    sell(owner, a, -6)
+    deliver(owner, a, 6)
     set_stock(owner, a, 0)
     grid.set(2, "stock", "12")
     expect send_grid(owner, grid) == ["2 stale stock"]
@@ -1238,7 +1004,7 @@ test "a stock that has come back has changed, and one that a request left alone 
     grid.set(2, "stock", "12")
     expect summary(send_sheet(owner, grid.text(), "?preview=true")) == ["bottles_changed 1"]
     set_stock(owner, a, 0)
-    expect sell_one(owner, a, 0).status() == 409
+    expect move_stock(with_key(owner, "sale"), a, -1).status() == 409
     expect send_grid(owner, grid) == ["bottles_changed 1"] and stock_of(owner, a) == 12
   })
 }
@@ -1270,7 +1036,7 @@ test "a sheet may set a stock just if nothing has changed it since the fetch" (
     var stocks: List<Int> = [0], sheets: List<Grid> = [fetch_grid(owner)]
     for at, step in steps {
       match step {
-        :by_movement(stock) => sell(owner, a, stocks[at] - stock)
+        :by_movement(stock) => expect move_stock(owner, a, stock - stocks[at]).status() == 200
         :by_patch(stock) => set_stock(owner, a, stock)
         :by_sheet(stock) => {
           expect send_sheet(owner, with_stock(sheets[at], stock).text()).status() == 200
@@ -1286,7 +1052,7 @@ test "a sheet may set a stock just if nothing has changed it since the fetch" (
         }
       }
 
-      sell(owner, other, -1)
+      deliver(owner, other, 1)
       stocks.push(match step {
         :by_movement(stock) | :by_patch(stock) | :by_sheet(stock) => stock
         else => stocks[at]
@@ -1430,7 +1196,7 @@ test "a formula after a comma is marked, and the name reads back as it was" {
 fn set_up_team(name: Str) -> access_test.Customer {
   owner = open_cellar()
   clerk = hire(owner, name)
-  wine = create(clerk, "/wines", chablis.replace("Droin", name))
+  wine = add_wine(clerk, "Chablis", chablis_details.replace("Droin", name))
   bottle =
     create(clerk, "/wines/{wine}/bottles", `{"size":"75 cl","stock":2,"prices":{"restaurant":18}}`)
   expect clerk.post("/bottles/{bottle}/stock", `{"change":-1}`).status() == 200

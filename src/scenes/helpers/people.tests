@@ -13,3 +13,8 @@ pub fn hire(owner: TestClient, name: Str) -> TestClient {
   expect owner.post("/staff", body).status() == 201
   log_in(name)
 }
+
+// The same person, whose requests all have this idempotency key.
+pub fn with_key(client: TestClient, key: Str) -> TestClient {
+  client.with_header("idempotency-key", key)
+}
