@@ -10,9 +10,9 @@ import ./scenes/helpers/cellars {
   add_chablis, add_wine, chablis_details, create, deliver, move_stock, open_cellar, sell, set_stock,
   shop_price, stock_of,
 }
+import ./scenes/helpers/layouts { Layout, expect_too_short, first_page, for_restaurants, lay_out }
 import ./scenes/helpers/people { hire, log_in, with_key }
 import ./sheet/problem { Problem }
-import ./template { Customer }
 
 with scenarios
 
@@ -50,148 +50,6 @@ fn earlier_release() {
   }
 }
 
-// A restaurants' template, with more members of its JSON.
-fn template_with(more: Str) -> Text { `{"title":"Tarif","customer":"restaurant",` + more + "}" }
-
-test "the owner keeps templates, which staff can only read" {
-  with_server(() => {
-    owner = open_cellar()
-    ann = hire(owner, "ann")
-    body = template_with(`"group_by":["region"],"filters":{"vintage":{"any_of":[2022,"NM"]}}`)
-    expect ann.put("/templates/chr", body).status() == 403
-    expect owner.put("/templates/chr", body).status() == 200
-    expect ann.get("/templates").text_at("templates.chr.group_by.0") == "region"
-    expect ann.delete("/templates/chr").status() == 403
-    expect owner.delete("/templates/chr").status() == 204
-    expect ann.get("/templates/chr").status() == 404
-  })
-}
-
-test "a template has to fit the fields and its page" {
-  with_server(() => {
-    owner = open_cellar()
-    for (body, place) in [
-      (template_with(`"group_by":["grape"]`), "group_by[0]"),
-      (template_with(`"group_by":["region"],"describe":["size","region"]`), "describe[1]"),
-      (template_with(`"describe":["name"]`), "describe[0]"),
-      (template_with(`"index_by":["name","name"]`), "index_by[1]"),
-      (template_with(`"filters":{"colour":{"none_of":["blanc"]}}`), "filters.colour"),
-      (template_with(`"filters":{"region":{"min":1}}`), "filters.region"),
-      (template_with(`"filters":{"vintage":{"min":2020,"max":2010}}`), "filters.vintage"),
-      (template_with(`"page":{"lines":5}`), "page.lines"),
-      (template_with(`"page":{"width":40}`).replace("Tarif", "é".repeat(31)), "title"),
-    ] {
-      reply = owner.put("/templates/chr", body)
-      expect reply.status() == 400 and reply.text_at("field") == place
-    }
-  })
-}
-
-test "a field can't be changed or removed from under a template" {
-  with_server(() => {
-    owner = open_cellar()
-    body = template_with(
-      `"group_by":["region"],"describe":["alcohol"],"index_by":["producer"],`
-        + `"filters":{"colour":{"any_of":["Blanc"]}}`
-    )
-    expect owner.put("/templates/chr", body).status() == 200
-    expect owner.put("/fields/colour", `{"kind":"choice","order":["Rouge"]}`).status() == 409
-    for name in ["region", "alcohol", "producer", "colour"] {
-      expect owner.delete("/fields/{name}").status() == 409
-    }
-  })
-}
-
-test "a list follows the prices and stock that staff keep" {
-  with_server(() => {
-    owner = open_cellar()
-    ann = hire(owner, "ann")
-    id = add_chablis(ann, 1)
-    expect ann.get("/lists/chr").status() == 404
-    expect owner.put("/templates/chr", template_with(`"group_by":["region"]`)).status() == 200
-    expect owner.put("/templates/shops", `{"title":"Cavistes","customer":"shop"}`).status() == 200
-
-    expect anonymous().get("/lists/chr").status() == 401
-    expect ann.get("/lists/chr").text_at("pages.0.lines.4.bottle_id") == id
-    expect ann.get("/lists/chr").json_at("pages.0.lines.4.bottle_ids") == json.encode([id])
-    expect ann.get("/lists/chr").json_at("pages.0.lines.3") == `{"kind":"wine","text":"  Chablis"}`
-    expect ann.get("/lists/chr/text").body.contains(". 18,00 €\n")
-    expect ann.get("/lists/shops").int_at("pages.size") == 0
-    expect ann.get("/lists/shops").text_at("unpriced.0") == id
-
-    expect ann.patch("/bottles/{id}", `{"prices":{"shop":21.5}}`).status() == 200
-    expect ann.get("/lists/shops/text").body.contains(". 21,50 €\n")
-    expect ann.post("/bottles/{id}/stock", `{"change":-1}`).status() == 200
-    expect ann.get("/lists/chr").int_at("pages.size") == 0
-  })
-}
-
-test "a region is filtered and grouped as one, whichever keyboard or document it came from" {
-  with_server(() => {
-    owner = open_cellar()
-    for at, region in ["Côte d'Or", "Côte d’Or", "Côte d'Or\u{200b}"] {
-      wine = json.object()
-        .put("name", "Clos {at}")
-        .object("details", json.object().put("region", region))
-      id = create(owner, "/wines", wine.finish())
-      _ = create(
-        owner,
-        "/wines/{id}/bottles",
-        `{"size":"75 cl","stock":1,"prices":{"restaurant":18}}`,
-      )
-    }
-
-    only = template_with(`"group_by":["region"],"filters":{"region":{"any_of":["Côte d'Or"]}}`)
-    expect owner.put("/templates/only", only).status() == 200
-    lines = owner.get("/lists/only/text").body.lines().map(line => "{line}")
-    expect lines.count(line => line.ends_with("€")) == 3
-    expect lines.filter(line => line.starts_with("Côte")) == ["Côte d'Or"]
-
-    expect owner.put("/templates/others", only.replace("any_of", "none_of")).status() == 200
-    expect owner.get("/lists/others").int_at("pages.size") == 0
-  })
-}
-
-test "a producer and a wine that print alike have one entry in the index" {
-  prefix = each("Château\u{a0}d'", "Cha\u{302}teau d'", "Château d’")
-  with_server(() => {
-    owner = open_cellar()
-    expect owner.put("/fields/producer", json.object().put("prefix", prefix).finish()).status()
-      == 200
-    for wine in [`{"name":"Château d’Yquem"}`, `{"name":"Ygrec","details":{"producer":"Yquem"}}`] {
-      id = create(owner, "/wines", wine)
-      _ = create(
-        owner,
-        "/wines/{id}/bottles",
-        `{"size":"75 cl","stock":1,"prices":{"restaurant":18}}`,
-      )
-    }
-
-    body = template_with(`"group_by":["size"],"index_by":["name","producer"],"page":{"lines":6}`)
-    expect owner.put("/templates/chr", body).status() == 200
-    expect owner.get("/lists/chr").json_at("index")
-      == `[{"term":"Château d'Yquem","pages":[1,2]},{"term":"Ygrec","pages":[2]}]`
-  })
-}
-
-test "a list is refused if a bottle and its headings fit no page, and says what would do" {
-  with_server(() => {
-    owner = open_cellar()
-    id = add_chablis(owner, 1)
-    body = template_with(`"group_by":["region","colour","producer"],"page":{"lines":6}`)
-    expect owner.put("/templates/chr", body).status() == 200
-    for path in ["/lists/chr", "/lists/chr/text"] {
-      reply = owner.get(path)
-      expect reply.status() == 422
-        and reply.text_at("bottle_id") == id
-        and reply.int_at("lines_needed") == 7
-    }
-
-    expect owner.put("/templates/chr", body.replace("6", "7")).status() == 200
-    expect owner.get("/lists/chr").int_at("pages.0.lines.size") == 7
-  })
-}
-
 fn offer_to_shops(client: TestClient, wine: Str, vintage: Int, euros: Int) -> Text {
   body = json.object()
     .put("vintage", vintage)
@@ -209,48 +67,6 @@ fn lay_out_for_shops(owner: TestClient, group_by: [Text], describe: [Text] = [],
     .put("describe", describe)
     .object("page", json.object().put("width", 40).put("lines", lines))
   expect owner.put("/templates/shops", body.finish()).status() == 200
-}
-
-fn expect_refusal(client: TestClient, bottle: Str, lines_needed: Int) {
-  for path in ["/lists/shops", "/lists/shops/text"] {
-    reply = client.get(path)
-    expect reply.status() == 422 and reply.text_at("error") == "page_too_short"
-    expect reply.text_at("bottle_id") == bottle and reply.int_at("lines_needed") == lines_needed
-  }
-}
-
-test "a page has to have room for a bottle's repeated headings" {
-  with_server(() => {
-    owner = open_cellar()
-    expect owner.put("/fields/appellation", `{}`).status() == 200
-    wine = create(
-      owner,
-      "/wines",
-      `{"name":"Les Saint-Georges Vieilles Vignes",`
-        + `"details":{"region":"Bourgogne","appellation":"Nuits"}}`,
-    )
-    lay_out_for_shops(owner, ["region", "appellation"], lines: 6)
-    _ = offer_to_shops(owner, wine, 2019, 80)
-    expect owner.get("/lists/shops").status() == 200
-
-    second = offer_to_shops(owner, wine, 2020, 95)
-    expect_refusal(owner, second, 7)
-    _ = offer_to_shops(owner, wine, 2021, 99)
-    expect_refusal(owner, second, 7)
-
-    lay_out_for_shops(owner, ["region", "appellation"], lines: 7)
-    expect owner.get("/lists/shops").json_at("index.0.pages") == "[1,2]"
-    expect owner.get("/lists/shops/text").body.split('\u{c}').get(1) == """
-      Tarif                               p. 2
-      ----------------------------------------
-      Bourgogne (suite)
-        Nuits (suite)
-          Les Saint-Georges Vieilles Vignes
-              (suite)
-            2021, 75 cl .............. 99,00 €
-
-      """
-  })
 }
 
 data Entered { wine: Text, bottle: Text }
@@ -394,8 +210,6 @@ fn priced_lines(client: TestClient) -> List<(Text, List<Text>)> {
     .map(line => (line.text.replace(".", "").trim().replace("  ", " at "), line.bottle_ids))
 }
 
-fn page_one(client: TestClient) -> Text { client.get("/lists/shops/text").body.cut('\u{c}').0 }
-
 test "vintages of one size share a line if they have one price for the list's customer" {
   with_server(() => {
     owner = open_cellar()
@@ -403,7 +217,7 @@ test "vintages of one size share a line if they have one price for the list's cu
     use_template(owner, joined)
     expect owner.get("/templates/shops").json_at("join_vintages") == "true"
     expect priced_lines(owner).map(line => line.1) == [[a, d, e], [b], [c]]
-    expect page_one(owner) == """
+    expect first_page(owner, "shops") == """
       Tarif                               p. 1
       ----------------------------------------
       Vouvray
@@ -460,7 +274,7 @@ test "a size that's lifted into the heading leaves just the vintages on a shared
     owner = open_cellar()
     (a, b, _, d, e) = enter_vouvray(owner)
     use_template(owner, joined_with(`"describe":["size"],"min_stock":6`))
-    expect page_one(owner).lines()[2] == "Vouvray — 75 cl"
+    expect first_page(owner, "shops").lines()[2] == "Vouvray — 75 cl"
     expect priced_lines(owner)
       == [("2019, 2021, NM at 26,50 €", [a, d, e]), ("2020 at 28,00 €", [b])]
   })
@@ -473,12 +287,12 @@ test "a long shared line wraps on one page, or else the refusal names its oldest
     madiran = create(owner, "/wines", `{"name":"Madiran"}`)
     ids = List.filled_by(13, age => offer_to_shops(owner, madiran, 2013 - age, 20)).reversed()
     use_template(owner, joined.replace("40", `40,"lines":6`))
-    expect_refusal(owner, ids[0], 7)
+    expect_too_short(owner, "shops", ids[0], 7)
 
     use_template(owner, joined.replace("40", `40,"lines":7`))
     expect priced_lines(owner)[0].1 == ids
     expect owner.get("/lists/shops").text_at("pages.1.lines.2.text") == "Vouvray"
-    expect page_one(owner) == """
+    expect first_page(owner, "shops") == """
       Tarif                               p. 1
       ----------------------------------------
       Madiran
@@ -509,89 +323,6 @@ test "a vintage keeps its own line if the list prints a detail in which it diffe
 
     use_template(owner, joined_with(`"group_by":["vintage"]`))
     expect priced_lines(owner).map(line => line.1) == [[a], [b], [c], [d], [e]]
-  })
-}
-
-type Slot = Int where 0 <= it <= 2
-type WholeEuros = Int where 1 <= it <= 999
-type Change = Int where -3 <= it <= 3
-
-type Action =
-  | set_price(Slot, Customer, WholeEuros?)
-  | move_stock(Slot, Change)
-  | rename_wine(Slot)
-  | replace(Slot)
-  | crash
-
-type Actions = List<Action> where it.size <= 12
-
-data ModelBottle { id: Text, wine_id: Text, name: Text, stock: Int, prices: [Int?; 3] }
-
-fn add_model_bottle(client: TestClient, name: Str) -> ModelBottle {
-  wine_id = create(client, "/wines", json.object().put("name", name).finish())
-  body = `{"size":"Demie","stock":2,"prices":{"restaurant":1,"shop":2,"private":3}}`
-  id = create(client, "/wines/{wine_id}/bottles", body)
-  ModelBottle { id, wine_id, name, stock: 2, prices: [1, 2, 3] }
-}
-
-fn is_title(line: Str) -> Bool { line.starts_with("Tarif") or line.starts_with("-") }
-
-// Each wine has one bottle, so a list is a name and then a price, over and over.
-fn expect_list(client: TestClient, customer: Customer, model: [ModelBottle]) {
-  wanted = model
-    .sorted_by(bottle => bottle.name)
-    .filter(bottle => bottle.stock > 0)
-    .flat_map(bottle => match bottle.prices[Int(customer)] {
-      some(euros) => [bottle.name, "  NM, Demie  {euros},00 €"]
-      none => List<Text>()
-    })
-
-  (first_page, _) = client.get("/lists/{customer}/text").body.replace(".", "").cut('\u{c}')
-  expect first_page.lines().map(line => "{line}").filter(line => not is_title(line)) == wanted
-}
-
-test "whatever staff do, each customer's list agrees with a plain record of it" (actions: Actions) {
-  with_server(() => {
-    owner = open_cellar()
-    ann = hire(owner, "ann")
-    for customer in Customer.all {
-      body = json.object().put("title", "Tarif").put("customer", customer.name).finish()
-      expect owner.put("/templates/{customer}", body).status() == 200
-    }
-
-    var model = ["Anjou", "Brouilly", "Chinon"].map(name => add_model_bottle(ann, name))
-    for step, action in actions {
-      match action {
-        :set_price(slot, customer, euros) => {
-          price = if euros is some(amount) { "{amount}" } else { "null" }
-          body = `{"prices":{"` + customer.name + `":` + price + "}}"
-          expect ann.patch("/bottles/{model[slot].id}", body).status() == 200
-          model[slot].prices[Int(customer)] = euros
-        }
-        :move_stock(slot, change) => {
-          body = json.object().put("change", change).finish()
-          status = ann.post("/bottles/{model[slot].id}/stock", body).status()
-          expect status == if model[slot].stock + change < 0 { 409 } else { 200 }
-          if status == 200 { model[slot].stock += change }
-        }
-        :rename_wine(slot) => {
-          model[slot].name = "Volnay {10 + step}"
-          body = json.object().put("name", model[slot].name).finish()
-          expect ann.patch("/wines/{model[slot].wine_id}", body).status() == 200
-        }
-        :replace(slot) => {
-          expect ann.delete("/bottles/{model[slot].id}").status() == 204
-          model[slot] = add_model_bottle(ann, "Morgon {10 + step}")
-        }
-        :crash => {
-          kill()
-          start([])
-        }
-      }
-
-      expect model.all(bottle => ann.get("/bottles/{bottle.id}").int_at("stock") == bottle.stock)
-      for customer in Customer.all { expect_list(ann, customer, model) }
-    }
   })
 }
 
@@ -1200,9 +931,7 @@ fn set_up_team(name: Str) -> access_test.Customer {
   bottle =
     create(clerk, "/wines/{wine}/bottles", `{"size":"75 cl","stock":2,"prices":{"restaurant":18}}`)
   expect clerk.post("/bottles/{bottle}/stock", `{"change":-1}`).status() == 200
-  expect owner.put("/templates/chr", template_with(`"group_by":["region"],"describe":["producer"]`))
-      .status()
-    == 200
+  lay_out(owner, Layout { ..for_restaurants, group_by: ["region"], describe: ["producer"] })
   expect send_sheet(clerk, "name;size;stock\nSheet of {name};75 cl;3\n").status() == 200
   for path in ["/sheet", "/templates/chr", "/lists/chr", "/lists/chr/text"] {
     expect clerk.get(path).status() == 200
@@ -1216,8 +945,12 @@ fn set_up_team(name: Str) -> access_test.Customer {
     `"region":` + by_text + `,"producer":` + by_text,
     `"vintage":` + by_number + `,"alcohol":` + by_number,
   ] {
-    body = template_with(`"describe":["colour","size"],"filters":{` + filters + "}")
-    expect owner.put("/templates/spare", body).status() == 200
+    lay_out(owner, Layout {
+      ..for_restaurants,
+      name: "spare",
+      describe: ["colour", "size"],
+      filters: "\{{filters}}",
+    })
   }
 
   expect owner.delete("/templates/spare").status() == 204
