@@ -5,12 +5,13 @@ import tasks
 import server/access_test
 import server/request_search
 import server/scenarios { TestClient, anonymous, as_user, kill, power_loss, start }
-import ./list/paging { SentLine }
 import ./scenes/helpers/cellars {
-  add_chablis, add_wine, chablis_details, create, deliver, move_stock, open_cellar, sell, set_stock,
-  shop_price, stock_of,
+  add_bottle, add_chablis, add_wine, chablis_details, create, deliver, move_stock, open_cellar,
+  sell, set_stock, shop_price, stock_of,
 }
-import ./scenes/helpers/layouts { Layout, expect_too_short, first_page, for_restaurants, lay_out }
+import ./scenes/helpers/layouts {
+  Layout, expect_too_short, first_page, for_restaurants, for_shops, lay_out,
+}
 import ./scenes/helpers/people { hire, log_in, with_key }
 import ./sheet/problem { Problem }
 
@@ -48,282 +49,6 @@ fn earlier_release() {
       store: database.upkeep(),
     )
   }
-}
-
-fn offer_to_shops(client: TestClient, wine: Str, vintage: Int, euros: Int) -> Text {
-  body = json.object()
-    .put("vintage", vintage)
-    .put("size", "75 cl")
-    .put("stock", 6)
-    .object("prices", json.object().put("shop", euros))
-  create(client, "/wines/{wine}/bottles", body.finish())
-}
-
-fn lay_out_for_shops(owner: TestClient, group_by: [Text], describe: [Text] = [], lines: Int = 60) {
-  body = json.object()
-    .put("title", "Tarif")
-    .put("customer", "shop")
-    .put("group_by", group_by)
-    .put("describe", describe)
-    .object("page", json.object().put("width", 40).put("lines", lines))
-  expect owner.put("/templates/shops", body.finish()).status() == 200
-}
-
-data Entered { wine: Text, bottle: Text }
-
-// Raveneau's, one with no producer, and Billaud's.
-fn enter_three_chablis(client: TestClient) -> (Entered, Entered, Entered) {
-  (
-    enter_chablis(client, `"Raveneau"`, 85),
-    enter_chablis(client, "null", 15),
-    enter_chablis(client, `"Billaud"`, 18),
-  )
-}
-
-fn enter_chablis(client: TestClient, producer_json: Str, euros: Int) -> Entered {
-  body = `{"name":"Chablis","details":{"region":"Bourgogne","producer":` + producer_json + "}}"
-  wine = create(client, "/wines", body)
-  Entered { wine, bottle: offer_to_shops(client, wine, 2021, euros) }
-}
-
-// The first page's headings of those wines.
-fn chablis_headings(client: TestClient) -> List<Text> {
-  (first_page, _) = client.get("/lists/shops/text").body.cut('\u{c}')
-  first_page.lines().filter(line => line.contains("Chablis")).map(line => "{line.trim()}")
-}
-
-test "wines of one name go by what's described" {
-  with_server(() => {
-    owner = open_cellar()
-    _ = enter_three_chablis(owner)
-    lay_out_for_shops(owner, ["region"], ["producer"])
-    expect chablis_headings(owner) == ["Chablis — Billaud", "Chablis — Raveneau", "Chablis"]
-
-    expect owner.put("/fields/producer", `{"order":["Raveneau"]}`).status() == 200
-    expect chablis_headings(owner) == ["Chablis — Raveneau", "Chablis — Billaud", "Chablis"]
-  })
-}
-
-fn expect_warnings(client: TestClient, look_alike: List<List<Text>>, wines: Int, unpriced: Int) {
-  expect client.get("/lists/shops").json_at("look_alike") == json.encode(look_alike)
-  text = client.get("/lists/shops/text")
-  expect text.header("look-alike-wines") == "{wines}"
-  expect text.header("unpriced-bottles") == "{unpriced}"
-}
-
-test "staff are warned of wines that print alike, and customers are told nothing more" {
-  with_server(() => {
-    owner = open_cellar()
-    lay_out_for_shops(owner, ["region"])
-    expect_warnings(owner, [], wines: 0, unpriced: 0)
-
-    (r, n, b) = enter_three_chablis(owner)
-    expect_warnings(owner, [[r.wine, n.wine, b.wine]], wines: 3, unpriced: 0)
-    expect owner.get("/lists/shops/text").body == """
-      Tarif                               p. 1
-      ----------------------------------------
-      Bourgogne
-        Chablis
-          2021, 75 cl ................ 85,00 €
-        Chablis
-          2021, 75 cl ................ 15,00 €
-        Chablis
-          2021, 75 cl ................ 18,00 €
-      \u{c}Tarif                               p. 2
-      ----------------------------------------
-      Index
-        Chablis : 1
-
-      """
-
-    lay_out_for_shops(owner, ["producer"])
-    expect_warnings(owner, [], wines: 0, unpriced: 0)
-    lay_out_for_shops(owner, ["region"], ["producer"])
-    expect_warnings(owner, [], wines: 0, unpriced: 0)
-
-    lay_out_for_shops(owner, ["region"])
-    expect owner.patch("/bottles/{n.bottle}", `{"prices":{"shop":null}}`).status() == 200
-    expect_warnings(owner, [[r.wine, b.wine]], wines: 2, unpriced: 1)
-    expect owner.post("/bottles/{r.bottle}/stock", `{"change":-6}`).status() == 200
-    expect_warnings(owner, [], wines: 0, unpriced: 1)
-  })
-}
-
-test "wines that look alike in two groups are reported for each, and counted once" {
-  with_server(() => {
-    owner = open_cellar()
-    (r, n, b) = enter_three_chablis(owner)
-    for wine in [r.wine, b.wine] { _ = offer_to_shops(owner, wine, 2020, 30) }
-    lay_out_for_shops(owner, ["vintage", "region"])
-    expect_warnings(owner, [[r.wine, b.wine], [r.wine, n.wine, b.wine]], wines: 3, unpriced: 0)
-  })
-}
-
-test "headings look alike by their whole text, however it was put together and typed" {
-  prefix = each("Château d'", "Château\u{a0}d’", " Cha\u{302}teau  d'")
-  with_server(() => {
-    owner = open_cellar()
-    expect owner.put("/fields/producer", json.object().put("prefix", prefix).finish()).status()
-      == 200
-
-    // The second is listed between the other two.
-    ids = [
-      `{"name":"Y","details":{"producer":"Yquem"}}`,
-      `{"name":"Y"}`,
-      `{"name":"Y — Château d'Yquem"}`,
-    ].map(body => create(owner, "/wines", body))
-    for id in ids { _ = offer_to_shops(owner, id, 2021, 150) }
-    lay_out_for_shops(owner, [], ["producer"])
-    expect_warnings(owner, [[ids[0], ids[2]]], wines: 2, unpriced: 0)
-  })
-}
-
-// Enters the bottles A to E, last first, and returns their ids.
-fn enter_vouvray(client: TestClient) -> (Text, Text, Text, Text, Text) {
-  path = "/wines/{create(client, "/wines", `{"name":"Vouvray"}`)}/bottles"
-  ids = [
-    `{"size":"75 cl","stock":48,"prices":{"shop":26.5}}`,
-    `{"vintage":2021,"size":"75 cl","stock":24,"prices":{"shop":26.5,"private":42}}`,
-    `{"vintage":2020,"size":"Magnum","stock":3,"prices":{"shop":58,"private":85}}`,
-    `{"vintage":2020,"size":"75 cl","stock":12,"prices":{"shop":28,"private":39}}`,
-    `{"vintage":2019,"size":"75 cl","stock":6,"prices":{"shop":26.5,"private":39}}`,
-  ].map(body => create(client, path, body))
-  (ids[4], ids[3], ids[2], ids[1], ids[0])
-}
-
-const joined = `{"title":"Tarif","customer":"shop","join_vintages":true,"page":{"width":40}}`
-
-fn joined_with(more: Str) -> Text { joined.replace(`"page"`, more + `,"page"`) }
-
-fn use_template(owner: TestClient, body: Str) {
-  expect owner.put("/templates/shops", body).status() == 200
-}
-
-// Each line that has a price, without its dots, and its `bottle_ids`.
-fn priced_lines(client: TestClient) -> List<(Text, List<Text>)> {
-  list = json.parse(client.get("/lists/shops").body)
-  var lines = List<SentLine>()
-  for page in list.at("pages").items() { lines.append(page.at("lines").decode<List<SentLine>>()) }
-  expect lines.all(line => line.bottle_id == line.bottle_ids.first())
-  lines
-    .filter(line => line.text.ends_with("€"))
-    .map(line => (line.text.replace(".", "").trim().replace("  ", " at "), line.bottle_ids))
-}
-
-test "vintages of one size share a line if they have one price for the list's customer" {
-  with_server(() => {
-    owner = open_cellar()
-    (a, b, c, d, e) = enter_vouvray(owner)
-    use_template(owner, joined)
-    expect owner.get("/templates/shops").json_at("join_vintages") == "true"
-    expect priced_lines(owner).map(line => line.1) == [[a, d, e], [b], [c]]
-    expect first_page(owner, "shops") == """
-      Tarif                               p. 1
-      ----------------------------------------
-      Vouvray
-        2019, 2021, NM, 75 cl ........ 26,50 €
-        2020, 75 cl .................. 28,00 €
-        2020, Magnum ................. 58,00 €
-
-      """
-
-    use_template(owner, joined.replace("shop", "private"))
-    expect owner.get("/lists/shops").json_at("unpriced") == json.encode([e])
-    expect priced_lines(owner) == [
-      ("2019, 2020, 75 cl at 39,00 €", [a, b]),
-      ("2020, Magnum at 85,00 €", [c]),
-      ("2021, 75 cl at 42,00 €", [d]),
-    ]
-  })
-}
-
-test "vintages are only joined if the template says true" {
-  with_server(() => {
-    owner = open_cellar()
-    (a, b, c, d, e) = enter_vouvray(owner)
-    reply = owner.put("/templates/shops", joined.replace(`"join_vintages":true,`, ""))
-    expect reply.json_at("join_vintages") == "false"
-    expect priced_lines(owner).map(line => line.1) == [[a], [b], [c], [d], [e]]
-
-    for value in [`"yes"`, `"true"`, "1", "null"] {
-      refusal = owner.put("/templates/shops", joined.replace("true", value))
-      expect refusal.status() == 400 and refusal.text_at("field") == "join_vintages"
-    }
-  })
-}
-
-test "a shared line follows sales and prices after a restart, and never takes in another size" {
-  with_server(() => {
-    owner = open_cellar()
-    (a, b, c, d, e) = enter_vouvray(owner)
-    use_template(owner, joined)
-    sell(owner, a, 6)
-    expect owner.patch("/bottles/{c}", `{"prices":{"shop":26.5}}`).status() == 200
-    kill()
-    start([])
-    expect priced_lines(owner) == [
-      ("2020, 75 cl at 28,00 €", [b]),
-      ("2020, Magnum at 26,50 €", [c]),
-      ("2021, NM, 75 cl at 26,50 €", [d, e]),
-    ]
-  })
-}
-
-test "a size that's lifted into the heading leaves just the vintages on a shared line" {
-  with_server(() => {
-    owner = open_cellar()
-    (a, b, _, d, e) = enter_vouvray(owner)
-    use_template(owner, joined_with(`"describe":["size"],"min_stock":6`))
-    expect first_page(owner, "shops").lines()[2] == "Vouvray — 75 cl"
-    expect priced_lines(owner)
-      == [("2019, 2021, NM at 26,50 €", [a, d, e]), ("2020 at 28,00 €", [b])]
-  })
-}
-
-test "a long shared line wraps on one page, or else the refusal names its oldest bottle" {
-  with_server(() => {
-    owner = open_cellar()
-    _ = enter_vouvray(owner)
-    madiran = create(owner, "/wines", `{"name":"Madiran"}`)
-    ids = List.filled_by(13, age => offer_to_shops(owner, madiran, 2013 - age, 20)).reversed()
-    use_template(owner, joined.replace("40", `40,"lines":6`))
-    expect_too_short(owner, "shops", ids[0], 7)
-
-    use_template(owner, joined.replace("40", `40,"lines":7`))
-    expect priced_lines(owner)[0].1 == ids
-    expect owner.get("/lists/shops").text_at("pages.1.lines.2.text") == "Vouvray"
-    expect first_page(owner, "shops") == """
-      Tarif                               p. 1
-      ----------------------------------------
-      Madiran
-        2001, 2002, 2003, 2004,
-            2005, 2006, 2007, 2008,
-            2009, 2010, 2011, 2012,
-            2013, 75 cl .............. 20,00 €
-
-      """
-  })
-}
-
-test "a vintage keeps its own line if the list prints a detail in which it differs" {
-  with_server(() => {
-    owner = open_cellar()
-    (a, b, c, d, e) = enter_vouvray(owner)
-    expect owner.patch("/bottles/{d}", `{"details":{"colour":"Blanc"}}`).status() == 200
-    use_template(owner, joined_with(`"describe":["vintage"],"index_by":["colour"]`))
-    expect priced_lines(owner)[0] == ("2019, 2021, NM, 75 cl at 26,50 €", [a, d, e])
-    expect owner.get("/lists/shops").json_at("index") == `[{"term":"Blanc","pages":[1]}]`
-
-    use_template(owner, joined_with(`"describe":["colour"]`))
-    expect priced_lines(owner)[0] == ("2019, NM, 75 cl at 26,50 €", [a, e])
-    expect priced_lines(owner)[3] == ("2021, 75 cl, Blanc at 26,50 €", [d])
-
-    use_template(owner, joined_with(`"group_by":["colour"]`))
-    expect priced_lines(owner).map(line => line.1) == [[d], [a, e], [b], [c]]
-
-    use_template(owner, joined_with(`"group_by":["vintage"]`))
-    expect priced_lines(owner).map(line => line.1) == [[a], [b], [c], [d], [e]]
-  })
 }
 
 // The cellar that the tests of sheets start from. It has one wine, with the bottles `a` and `b`.
@@ -647,7 +372,7 @@ test "of two sheets at once, one is saved, while a sale stands and a list shows 
   with_server(() => {
     Huet { owner, ann, a, b, .. } = open_huet()
     deliver(ann, b, 1)
-    lay_out_for_shops(owner, [])
+    lay_out(owner, for_shops)
     sheets = [repriced(ann, 70).text(), repriced(ann, 71).text()]
     replies = simulate(only: [], () => tasks.map_index(4, i => match i {
       0 | 1 => send_sheet(ann, sheets[i])
@@ -761,7 +486,7 @@ test "a sheet may set a stock just if nothing has changed it since the fetch" (
 ) {
   with_server(() => {
     Loire { owner, wine, a } = open_loire()
-    other = offer_to_shops(owner, wine, 2020, 20)
+    other = add_bottle(owner, wine, 2020, stock: 6, shop: 20)
 
     // The stock after each step, and the sheet that was fetched then.
     var stocks: List<Int> = [0], sheets: List<Grid> = [fetch_grid(owner)]
@@ -904,7 +629,7 @@ test "a formula after a comma is marked, and the name reads back as it was" {
     owner = open_loire().owner
     for name in names {
       wine = create(owner, "/wines", json.object().put("name", name).finish())
-      _ = offer_to_shops(owner, wine, 2020, 20)
+      _ = add_bottle(owner, wine, 2020, stock: 6, shop: 20)
     }
 
     grid = fetch_grid(owner)
