@@ -147,10 +147,7 @@ fn summary(reply: scenarios.Reply) -> List<Text> {
   }
 
   expect reply.status() == 422 and reply.text_at("error") == "bad_sheet"
-  json.decode<List<Problem>>(reply.json_at("problems")).map(found => {
-    expect not found.message.is_empty()
-    "{found.row} {found.error} {found.column else ""}".trim()
-  })
+  problem.in_words(json.decode<List<Problem>>(reply.json_at("problems")))
 }
 
 fn send_grid(client: TestClient, grid: Grid) -> List<Text> {

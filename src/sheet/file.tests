@@ -6,7 +6,7 @@ fn outcome(file: [u8]) -> List<Text> {
     Schema([]),
     line => found.push("{line.number} {line.cells.join("|")}"),
   ) catch bad {
-    return bad.problems.map(each => "{each.row} {each.error} {each.column else "-"}")
+    return problem.in_words(bad.problems)
   }
 
   found
@@ -22,7 +22,7 @@ test "empty rows are skipped but counted, and a line break in a cell isn't" {
 
 test "each broken row is reported, and reading goes on" {
   file = concat(["name;size\na\"b;1\nc;2\nd\ne;3;\nRos", [u8(0xe9)], ";4\nf\rg;5\n\"h;6\ni;7\n"])
-  expect outcome(file) == [2, 4, 5, 6, 7, 8].map(row => "{row} unreadable -")
+  expect outcome(file) == [2, 4, 5, 6, 7, 8].map(row => "{row} unreadable")
 }
 
 test "a header names known columns, once each" {
@@ -34,11 +34,11 @@ test "a header names known columns, once each" {
 }
 
 test "a file has to start with a header" {
-  expect outcome(each("", "\u{feff}", "\nname\n", "\"name\n")) == ["1 unreadable -"]
+  expect outcome(each("", "\u{feff}", "\nname\n", "\"name\n")) == ["1 unreadable"]
 }
 
 test "only the first 100 faulty rows are reported" {
-  expect outcome("name\n" + "a;b\n".repeat(150)) == List.filled_by(100, i => "{i + 2} unreadable -")
+  expect outcome("name\n" + "a;b\n".repeat(150)) == List.filled_by(100, i => "{i + 2} unreadable")
 }
 
 test "a row may be as long as the file" {

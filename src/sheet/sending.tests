@@ -375,13 +375,13 @@ test "a row is refused just if only columns that are left out tell its new wine 
     if needed_column(row, wines, is_sent) is some(heading) {
       wanted.push("{at + 2} ambiguous {heading}")
     } else if added[..at].any(other => cells_of(other, is_sent) == cells_of(row, is_sent)) {
-      wanted.push("{at + 2} duplicate -")
+      wanted.push("{at + 2} duplicate")
     }
   }
 
   var found = List<Problem>()
   _ = send_or_fail(edit state, sheet) catch bad { found = bad.problems }
-  expect found.map(each => "{each.row} {each.error} {each.column else "-"}") == wanted
+  expect problem.in_words(found) == wanted
 
   for row in added { wines.push_unique(overlaid([0; 4], row, is_sent)) }
   after = if wanted.is_empty() { cellar_of(wines) } else { before }
