@@ -1,19 +1,18 @@
 // These tests run the real server on a simulated network, disk and clock.
-import csv
 import json
 import tasks
 import server/access_test
 import server/request_search
 import server/scenarios { TestClient, anonymous, as_user, kill, power_loss, start }
 import ./scenes/helpers/cellars {
-  add_bottle, add_chablis, add_wine, chablis_details, create, deliver, move_stock, open_cellar,
-  sell, set_stock, shop_price, stock_of,
+  Huet, open_huet, add_bottle, add_chablis, add_wine, chablis_details, create, deliver, move_stock,
+  open_cellar, sell, set_stock, shop_price, stock_of,
 }
+import ./scenes/helpers/grids { Grid, fetch_grid, repriced, send_grid, send_sheet, summary }
 import ./scenes/helpers/layouts {
   Layout, expect_too_short, first_page, for_restaurants, for_shops, lay_out,
 }
 import ./scenes/helpers/people { hire, log_in, with_key }
-import ./sheet/problem { Problem }
 
 with scenarios
 
@@ -51,136 +50,6 @@ fn earlier_release() {
   }
 }
 
-// The cellar that the tests of sheets start from. It has one wine, with the bottles `a` and `b`.
-data Huet { owner: TestClient, ann: TestClient, wine: Text, a: Text, b: Text }
-
-fn open_huet() -> Huet {
-  owner = log_in("odile")
-  expect owner.put("/fields/producer", `{"prefix":"Domaine "}`).status() == 200
-  expect owner.put("/fields/alcohol", `{"kind":"number"}`).status() == 200
-  ann = hire(owner, "ann")
-  wine = create(ann, "/wines", `{"name":"Vouvray","details":{"producer":"Huet","alcohol":12.5}}`)
-  bottles = "/wines/{wine}/bottles"
-  a = create(ann, bottles, `{"vintage":2019,"size":"75 cl","stock":24,"prices":{"shop":26.5}}`)
-  b = create(
-    ann,
-    bottles,
-    `{"vintage":2020,"size":"75 cl","prices":{"shop":1250},"details":{"alcohol":13}}`,
-  )
-  Huet { owner, ann, wine, a, b }
-}
-
-// A sheet's cells. Its rows are numbered as a spreadsheet does, so the header is row 1.
-data Grid { rows: List<List<Text>> }
-
-fn fetch_grid(client: TestClient) -> Grid {
-  reply = client.get("/sheet")
-  expect reply.status() == 200
-  Grid { rows: csv.rows(reply.body, ';') }
-}
-
-fn Grid.position(self, heading: Str) -> Int {
-  @rows[0].find_where(each => each == heading) else panic("the sheet has that column")
-}
-
-fn Grid.get(self, row: Int, heading: Str) -> Text { @rows[row - 1][@position(heading)] }
-
-fn Grid.column(self, heading: Str) -> List<Text> {
-  @rows[1..].map(cells => cells[@position(heading)])
-}
-
-test "staff fetch the cellar as a sheet, and a stranger can't" {
-  with_server(() => {
-    Huet { owner, ann, a, b, .. } = open_huet()
-    stamps = fetch_grid(ann).column("stamp")
-    reply = ann.get("/sheet")
-    expect reply.body
-      == "\u{feff}id;stamp;name;vintage;size;stock;price.restaurant;price.shop;price.private;"
-        + "wine.alcohol;wine.producer;bottle.alcohol;bottle.producer\r\n"
-        + "{a};{stamps[0]};Vouvray;2019;75 cl;24;;26,50;;12,5;Huet;;\r\n"
-        + "{b};{stamps[1]};Vouvray;2020;75 cl;0;;1250,00;;12,5;Huet;13;\r\n"
-    expect reply.header("content-type") == "text/csv; charset=utf-8"
-    expect reply.header("content-disposition").starts_with("attachment")
-
-    expect owner.put("/fields/size", `{"suffix":" btl"}`).status() == 200
-    expect owner.get("/sheet").body == reply.body
-    expect anonymous().get("/sheet").status() == 401
-  })
-}
-
-test "a sheet has the wines as they were entered, each with its bottles as they were" {
-  with_server(() => {
-    Huet { ann, wine, a, b, .. } = open_huet()
-    _ = create(ann, "/wines", `{"name":"With no bottles"}`)
-    later = create(ann, "/wines", `{"name":"=Anjou; \"sec\""}`)
-    c = create(ann, "/wines/{later}/bottles", `{"size":"1,5"}`)
-    d = create(ann, "/wines/{wine}/bottles", `{"vintage":1990,"size":"Demie"}`)
-    expect fetch_grid(ann).column("id") == [a, b, d, c]
-    expect ann.get("/sheet").body.ends_with(`;"'=Anjou; ""sec""";;'1,5;0;;;;;;;` + "\r\n")
-  })
-}
-
-fn Grid.set(edit self, row: Int, heading: Str, text: Str) {
-  at = @position(heading)
-  @rows[row - 1][at] = text
-}
-
-fn Grid.only(self, headings: [Text]) -> Grid {
-  Grid { rows: @rows.map(cells => headings.map(heading => cells[@position(heading)])) }
-}
-
-fn Grid.text(self) -> Text {
-  var writer = csv.Writer.for_programs(';')
-  for cells in @rows { writer.write_row(cells) }
-  writer.take_text()
-}
-
-fn send_sheet(client: TestClient, text: Str, query: Str = "") -> scenarios.Reply {
-  client.with_header("content-type", "text/csv").call_with_bytes("POST", "/sheet{query}", text)
-}
-
-// The counts that aren't 0, or else the row, error and column of each problem.
-fn summary(reply: scenarios.Reply) -> List<Text> {
-  if reply.status() == 200 {
-    names: List<Text> = ["wines_added", "wines_changed", "bottles_added", "bottles_changed"]
-    return names.filter(name => reply.int_at(name) != 0).map(name => "{name} {reply.int_at(name)}")
-  }
-
-  expect reply.status() == 422 and reply.text_at("error") == "bad_sheet"
-  problem.in_words(json.decode<List<Problem>>(reply.json_at("problems")))
-}
-
-fn send_grid(client: TestClient, grid: Grid) -> List<Text> {
-  summary(send_sheet(client, grid.text()))
-}
-
-test "a sheet that's sent back unedited changes nothing, and a stranger can't send one" {
-  with_server(() => {
-    ann = open_huet().ann
-    fetched = ann.get("/sheet").body
-    expect summary(send_sheet(ann, fetched)).is_empty()
-    expect ann.get("/sheet").body == fetched
-    expect send_sheet(anonymous(), fetched).status() == 401
-  })
-}
-
-test "a sheet's new price is previewed, and saved once, after a sale and a restart" {
-  with_server(() => {
-    Huet { ann, a, .. } = open_huet()
-    var grid = fetch_grid(ann)
-    sell(ann, a, 6)
-    kill()
-    start([])
-
-    grid.set(2, "price.shop", "28")
-    expect summary(send_sheet(ann, grid.text(), "?preview=true")) == ["bottles_changed 1"]
-    expect shop_price(ann, a) == "26.50"
-    expect send_grid(ann, grid) == ["bottles_changed 1"]
-    expect shop_price(ann, a) == "28.00" and stock_of(ann, a) == 18
-    expect send_grid(ann, grid) == ["2 stale"]
-  })
-}
-
 test "a sheet sets a stock only if it's still as fetched" {
   with_server(() => {
     Huet { ann, a, b, .. } = open_huet()
@@ -194,88 +63,6 @@ test "a sheet sets a stock only if it's still as fetched" {
     expect send_grid(ann, grid) == ["bottles_changed 1"]
     expect stock_of(ann, a) == 23 and stock_of(ann, b) == 12
     expect send_grid(ann, grid) == ["3 stale stock"]
-  })
-}
-
-test "a sheet's columns come in any order, and those that are left out keep their values" {
-  with_server(() => {
-    Huet { ann, a, b, .. } = open_huet()
-    var grid = fetch_grid(ann).only(["price.shop", "vintage", "stamp", "id"])
-    grid.set(2, "vintage", "2020")
-    grid.set(3, "vintage", "2019")
-    grid.set(3, "price.shop", "")
-    expect send_grid(ann, grid) == ["bottles_changed 2"]
-
-    (first, second) = (ann.get("/bottles/{a}"), ann.get("/bottles/{b}"))
-    expect first.int_at("vintage") == 2020
-      and shop_price(ann, a) == "26.50"
-      and stock_of(ann, a) == 24
-    expect second.int_at("vintage") == 2019 and second.json_at("prices") == `{}`
-    expect second.json_at("details") == `{"alcohol":13.000}`
-  })
-}
-
-test "a sheet's row has to name one bottle, with its own stamp, and keep it whole" {
-  with_server(() => {
-    ann = open_huet().ann
-    fetched = fetch_grid(ann)
-    for (heading, text, expected) in [
-      ("id", "nothing", "3 not_found id"),
-      ("id", fetched.get(2, "id")[..], "3 duplicate id"),
-      ("stamp", "", "3 stale"),
-      ("stamp", fetched.get(2, "stamp")[..], "3 stale"),
-      ("stamp", fetched.get(3, "stamp").replace("s0x", "s1x")[..], "3 stale"),
-      ("stamp", fetched.get(3, "stamp").replace("x0x", "x1x")[..], "3 stale"),
-      ("name", "", "3 bad_value name"),
-      ("size", "", "3 bad_value size"),
-      ("stock", "", "3 bad_value stock"),
-      ("name", "Montlouis", "3 disagrees name"),
-      ("wine.alcohol", "", "3 disagrees wine.alcohol"),
-      ("vintage", "2019", "3 duplicate"),
-    ] {
-      var grid = copy fetched
-      grid.set(3, heading, text)
-      expect send_grid(ann, grid) == [expected]
-    }
-
-    expect send_grid(ann, fetched.only(["id", "stock"])) == ["2 stale", "3 stale"]
-    expect fetch_grid(ann) == fetched
-  })
-}
-
-test "a sheet's wines may swap names, but not end up the same" {
-  with_server(() => {
-    ann = open_huet().ann
-    other = create(ann, "/wines", `{"name":"Anjou","details":{"alcohol":12.5,"producer":"Huet"}}`)
-    _ = create(ann, "/wines/{other}/bottles", `{"size":"75 cl"}`)
-    var grid = fetch_grid(ann)
-    for row in [2, 3] { grid.set(row, "name", "Anjou") }
-    expect send_grid(ann, grid) == ["4 duplicate"]
-    expect send_grid(ann, Grid { rows: copy grid.rows[..3] }) == ["2 duplicate", "3 duplicate"]
-
-    grid.set(4, "name", "Vouvray")
-    expect send_grid(ann, grid) == ["wines_changed 2"]
-    expect fetch_grid(ann).column("name") == ["Anjou", "Anjou", "Vouvray"]
-  })
-}
-
-fn Grid.add(edit self, line: Str) { @rows.append(csv.rows(line, ';')) }
-
-test "a sheet's rows have to agree on a wine, and a new bottle joins it as it's changed" {
-  is_added_first = each(false, true)
-  with_server(() => {
-    Huet { ann, wine, .. } = open_huet()
-    var grid = fetch_grid(ann)
-    grid.set(2, "wine.producer", "Foreau")
-    expect send_grid(ann, grid) == ["3 disagrees wine.producer"]
-
-    grid.set(3, "wine.producer", "Foreau")
-    grid.add(";;Vouvray;2021;Magnum;;;60;;12.5;Foreau;;")
-    if is_added_first { grid.rows.swap(1, 3) }
-    expect send_grid(ann, grid) == ["wines_changed 1", "bottles_added 1"]
-    expect ann.get("/wines").int_at("wines.size") == 1
-    bottles = ann.get("/wines/{wine}/bottles")
-    expect bottles.int_at("bottles.size") == 3 and bottles.int_at("bottles.2.stock") == 0
   })
 }
 
@@ -334,35 +121,6 @@ test "a sheet that repeats an idempotency key gets its first reply, and a previe
     expect fetch_grid(ann).rows.size == 6
     expect send_sheet(keyed, "name;size").text_at("error") == "key_reused"
   })
-}
-
-test "a sheet's row is stale while any value but its stock differs from that fetched" {
-  with_server(() => {
-    Huet { ann, wine, b, .. } = open_huet()
-    grid = fetch_grid(ann).only(["id", "stamp"])
-    (of_wine, of_bottle) = ("/wines/{wine}", "/bottles/{b}")
-    for (path, change, undo) in [
-      (of_wine, `{"name":"Montlouis"}`, `{"name":"Vouvray"}`),
-      (of_wine, `{"details":{"producer":null}}`, `{"details":{"producer":"Huet"}}`),
-      (of_bottle, `{"vintage":null}`, `{"vintage":2020}`),
-      (of_bottle, `{"size":"Demie"}`, `{"size":"75 cl"}`),
-      (of_bottle, `{"details":{"alcohol":14}}`, `{"details":{"alcohol":13}}`),
-      (of_bottle, `{"prices":{"private":9}}`, `{"prices":{"private":null}}`),
-    ] {
-      expect ann.patch(path, change).status() == 200
-      expect send_grid(ann, grid)
-        == if path == of_wine { ["2 stale", "3 stale"] } else { ["3 stale"] }
-      expect ann.patch(path, undo).status() == 200
-      expect send_grid(ann, grid).is_empty()
-    }
-  })
-}
-
-// The fetched sheet, with one shop price for both bottles.
-fn repriced(client: TestClient, euros: Int) -> Grid {
-  var grid = fetch_grid(client)
-  for row in [2, 3] { grid.set(row, "price.shop", "{euros}") }
-  grid
 }
 
 test "of two sheets at once, one is saved, while a sale stands and a list shows all or none of it" {

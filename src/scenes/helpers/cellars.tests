@@ -1,7 +1,7 @@
 // Fills a cellar through the routes, and changes its stock.
 import json { Json }
 import server/scenarios { Reply, TestClient }
-import ./people { log_in }
+import ./people { hire, log_in }
 
 // Each field's name, and the JSON that defines it.
 pub type Fields = List<(Text, Text)>
@@ -64,6 +64,19 @@ pub const chablis_details = `{"region":"Bourgogne","colour":"Blanc","producer":"
 pub fn add_chablis(client: TestClient, stock: Int) -> Text {
   wine = add_wine(client, "Chablis", chablis_details)
   add_bottle(client, wine, 2022, stock: stock, restaurant: 18, private: 29)
+}
+
+// A cellar with one wine, Huet's Vouvray, whose bottles `a` and `b` have a value in each kind of
+// column. Ann is on its staff.
+pub data Huet { owner: TestClient, ann: TestClient, wine: Text, a: Text, b: Text }
+
+pub fn open_huet() -> Huet {
+  owner = open_cellar([("producer", `{"prefix":"Domaine "}`), ("alcohol", `{"kind":"number"}`)])
+  ann = hire(owner, "ann")
+  wine = add_wine(ann, "Vouvray", `{"producer":"Huet","alcohol":12.5}`)
+  a = add_bottle(ann, wine, 2019, stock: 24, shop: 26.5)
+  b = add_bottle(ann, wine, 2020, shop: 1250, details: `{"alcohol":13}`)
+  Huet { owner, ann, wine, a, b }
 }
 
 pub fn move_stock(client: TestClient, bottle: Str, change: Int) -> Reply {
