@@ -1,8 +1,8 @@
 // What a fetched sheet holds, and that it can be sent back.
 import server/scenarios { anonymous }
 import /src/main { with_server }
-import ./helpers/cellars { Huet, add_bottle, add_wine, open_huet }
-import ./helpers/grids { fetch_grid, send_sheet, summary }
+import ./helpers/cellars { Huet, add_bottle, add_wine, open_huet, open_loire }
+import ./helpers/grids { fetch_grid, send_grid, send_sheet, summary }
 
 with scenarios
 
@@ -44,5 +44,36 @@ test "a sheet that's sent back unedited changes nothing, and a stranger can't se
     expect summary(send_sheet(ann, fetched)).is_empty()
     expect ann.get("/sheet").body == fetched
     expect send_sheet(anonymous(), fetched).status() == 401
+  })
+}
+
+test "a formula after a comma is marked, and the name reads back as it was" {
+  names: List<Text> = [
+    "X,=1+1,",
+    "X,'=1+1,",
+    "Y, @SUM(1),-2",
+    `Z;,"+3"`,
+    "Roy, père et fils",
+    "Hoogh, 't Zand",
+  ]
+  with_server(() => {
+    owner = open_loire().owner
+    for name in names {
+      _ = add_bottle(owner, add_wine(owner, name), 2020, stock: 6, shop: 20)
+    }
+
+    grid = fetch_grid(owner)
+    expect grid.column("name")[1..5] == ["X,'=1+1,", "X,''=1+1,", "Y,' @SUM(1),'-2", `Z;,'"+3"`]
+    expect grid.column("name")[5..] == names[4..]
+    expect send_grid(owner, grid).is_empty()
+
+    for id in grid.column("id") {
+      wine = owner.get("/bottles/{id}").text_at("wine_id")
+      for path in ["/bottles/{id}", "/wines/{wine}"] { expect owner.delete(path).status() == 204 }
+    }
+
+    expect send_grid(owner, grid.only(grid.rows[0][2..])) == ["wines_added 7", "bottles_added 7"]
+    wines = owner.get("/wines")
+    expect List.filled_by(7, at => wines.text_at("wines.{at}.name")) == ["Vouvray"] + names
   })
 }

@@ -66,6 +66,15 @@ pub fn add_chablis(client: TestClient, stock: Int) -> Text {
   add_bottle(client, wine, 2022, stock: stock, restaurant: 18, private: 29)
 }
 
+// The smallest cellar: one wine, whose region is Loire, with the bottle `a`.
+pub data Loire { owner: TestClient, wine: Text, a: Text }
+
+pub fn open_loire(stock: Int = 6, fields: Fields = [("region", `{}`)]) -> Loire {
+  owner = open_cellar(fields)
+  wine = add_wine(owner, "Vouvray", `{"region":"Loire"}`)
+  Loire { owner, wine, a: add_bottle(owner, wine, 2019, stock: stock, shop: 20) }
+}
+
 // A cellar with one wine, Huet's Vouvray, whose bottles `a` and `b` have a value in each kind of
 // column. Ann is on its staff.
 pub data Huet { owner: TestClient, ann: TestClient, wine: Text, a: Text, b: Text }
