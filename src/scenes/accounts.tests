@@ -1,6 +1,7 @@
 // Signing in and out, and the staff's accounts.
 import server/scenarios { anonymous }
 import /src/main { with_server }
+import ./helpers/cellars { open_loire }
 import ./helpers/people { hire, log_in }
 
 with scenarios
@@ -28,5 +29,13 @@ test "a new password replaces the one that the owner chose" {
     expect anonymous().post("/login", `{"name":"ann","password":"ann password"}`).status() == 401
     expect anonymous().post("/login", `{"name":"ann","password":"known only to her"}`).status()
       == 200
+  })
+}
+
+test "signing out ends that session, and no other" {
+  with_server(() => {
+    (first, second) = (open_loire().owner, log_in("odile"))
+    expect first.post("/logout", "").status() == 204
+    expect first.get("/wines").status() == 401 and second.get("/wines").status() == 200
   })
 }

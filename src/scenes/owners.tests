@@ -1,7 +1,7 @@
 // Who owns the cellar after a start.
 import server/scenarios { TestClient, anonymous, as_user, kill, power_loss, start }
 import /src/main { with_earlier_release, with_server }
-import ./helpers/cellars { add_wine }
+import ./helpers/cellars { add_wine, open_loire }
 import ./helpers/people { hire, log_in, try_login }
 
 with scenarios
@@ -37,6 +37,17 @@ test "a new owner replaces the old one, and no later start undoes that" {
       expect change_field(marc) == 200 and change_field(luc) == 403
       expect try_login("odile").status() == 401
     }
+  })
+}
+
+test "a start with the owner's name and another password changes neither her password nor her token" {
+  with_server(() => {
+    odile = open_loire().owner
+    start(["OWNER_NAME=odile", "OWNER_PASSWORD=another long password"])
+
+    login = anonymous().post("/login", `{"name":"odile","password":"another long password"}`)
+    expect login.status() == 401 and try_login("odile").status() == 200
+    expect odile.get("/wines").status() == 200
   })
 }
 

@@ -1,7 +1,7 @@
 // Rows of a sent sheet that add a bottle, and perhaps its wine.
 import server/scenarios
 import /src/main { with_server }
-import ./helpers/cellars { Fields, Loire, open_huet, open_loire }
+import ./helpers/cellars { Fields, Loire, open_huet, open_loire, sell }
 import ./helpers/grids { fetch_grid, send_grid, send_sheet, summary }
 import ./helpers/people { with_key }
 
@@ -106,5 +106,20 @@ test "an empty cell makes a wine with no value, which a short sheet then joins" 
       == ["wines_added 1", "bottles_added 1"]
     expect summary(send_sheet(owner, short_sheet.replace("2019", "2020"))) == ["bottles_added 1"]
     expect fetch_grid(owner).column("wine.region") == ["Loire", "", ""]
+  })
+}
+
+test "a sheet doesn't bring back a removed bottle, and a wine with no bottles isn't entered twice" {
+  with_server(() => {
+    Loire { owner, wine, a } = open_loire()
+    fetched = owner.get("/sheet").body
+    sell(owner, a, 1)
+    expect owner.delete("/bottles/{a}").status() == 204
+    expect summary(send_sheet(owner, fetched)) == ["2 not_found id"]
+    expect owner.get("/wines/{wine}/bottles").int_at("bottles.size") == 0
+
+    expect summary(send_sheet(owner, "name;size\nVouvray;Magnum")) == ["2 ambiguous wine.region"]
+    expect summary(send_sheet(owner, "name;size;wine.region\nVouvray;Magnum;Loire"))
+      == ["bottles_added 1"]
   })
 }

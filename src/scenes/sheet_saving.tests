@@ -80,6 +80,22 @@ test "a misspelled preview is refused, saves nothing and leaves the key" {
   })
 }
 
+test "a preview has to be given once, as true or false, and false saves the sheet" {
+  with_server(() => {
+    Loire { owner, a, .. } = open_loire()
+    var grid = fetch_grid(owner)
+    grid.set(2, "price.shop", "22")
+    for query in ["?preview", "?preview=true&preview=false"] {
+      reply = send_sheet(owner, grid.text(), query)
+      expect reply.status() == 400 and reply.text_at("field") == "preview"
+      expect shop_price(owner, a) == "20.00"
+    }
+
+    expect summary(send_sheet(owner, grid.text(), "?preview=false")) == ["bottles_changed 1"]
+    expect shop_price(owner, a) == "22.00"
+  })
+}
+
 type Parameter = Text where it.size <= 40 and it != "preview"
 
 test "a sheet is never saved with a parameter that the route doesn't know" (names: [Parameter; 8]) {

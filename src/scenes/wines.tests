@@ -1,7 +1,9 @@
 // Keeping the cellar's wines.
 import server/scenarios
 import /src/main { with_server }
-import ./helpers/cellars { chablis_details, create, open_cellar }
+import ./helpers/cellars {
+  Loire, add_bottle, add_wine, chablis_details, create, open_cellar, open_loire,
+}
 import ./helpers/people { hire }
 
 with scenarios
@@ -34,6 +36,40 @@ test "a wine's details have to fit the owner's fields" {
     ] {
       reply = owner.post("/wines", `{"name":"Morgon","details":` + details + "}")
       expect reply.status() == 400 and reply.text_at("error") == code
+    }
+  })
+}
+
+test "wines are listed a page at a time, as they were entered" {
+  with_server(() => {
+    owner = open_loire().owner
+    for name in ["Chinon", "Anjou"] { _ = add_wine(owner, name) }
+
+    first = owner.get("/wines?limit=2")
+    expect first.int_at("wines.size") == 2
+    expect first.text_at("wines.0.name") == "Vouvray" and first.text_at("wines.1.name") == "Chinon"
+
+    last = owner.get("/wines?limit=2&from={first.text_at("next").percent_encode()}")
+    expect last.int_at("wines.size") == 1 and last.text_at("wines.0.name") == "Anjou"
+    expect last.json_at("next") == "null"
+
+    for limit in [0, 201] { expect owner.get("/wines?limit={limit}").status() == 400 }
+  })
+}
+
+test "a change can't make a wine the same as another, or a bottle" {
+  with_server(() => {
+    Loire { owner, wine, .. } = open_loire()
+    chinon = add_wine(owner, "Chinon", `{"region":"Loire"}`)
+    b = add_bottle(owner, wine, 2020)
+    for (path, change) in [
+      ("/wines/{chinon}", `{"name":"Vouvray"}`),
+      ("/bottles/{b}", `{"vintage":2019}`),
+    ] {
+      before = owner.get(path).body
+      reply = owner.patch(path, change)
+      expect reply.status() == 409 and reply.text_at("error") == "duplicate"
+      expect owner.get(path).body == before
     }
   })
 }
