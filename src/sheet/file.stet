@@ -6,16 +6,16 @@ import ./column { Column }
 import ./problem { BadSheet, Problem, max_problems }
 
 // A row that isn't empty, with a cell for each of the header's columns.
-pub data Line { number: Int, columns: [Column], cells: [Text] }
+pub data Record { number: Int, columns: [Column], cells: [Text] }
 
 // A cell's text, which is empty if the sheet leaves its column out.
-pub fn Line.text(self, wanted: Column) -> Text {
+pub fn Record.text(self, wanted: Column) -> Text {
   if @columns.find(wanted) is some(at) { cell.unmarked(@cells[at]) } else { "" }
 }
 
-// Passes `accept` each line in turn, and returns the header's columns. Fails with the first faulty
-// rows, including those that `accept` fails on.
-pub fn each_line(file: [u8], schema: Schema, accept: fn(Line) fails Problem) -> List<Column> {
+// Passes `accept` each record in turn, and returns the header's columns. Fails with the first
+// faulty rows, including those that `accept` fails on.
+pub fn each_record(file: [u8], schema: Schema, accept: fn(Record) fails Problem) -> List<Column> {
   var reader = Reader(file), problems = List<Problem>()
   columns = reader.header(schema) catch Problem(found) { fail BadSheet { problems: [found] } }
 
@@ -28,7 +28,7 @@ pub fn each_line(file: [u8], schema: Schema, accept: fn(Line) fails Problem) -> 
         fail reader.unreadable("The row has {cells.size} cells, and the header {columns.size}.")
       }
 
-      accept(Line { number: reader.number, columns, cells })
+      accept(Record { number: reader.number, columns, cells })
     } catch Problem(found) {
       problems.push(found)
     }

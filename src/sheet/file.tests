@@ -1,10 +1,10 @@
-// Describes each line that's read, or else each problem.
+// Describes each record that's read, or else each problem.
 fn outcome(file: [u8]) -> List<Text> {
   var found = List<Text>()
-  _ = each_line(
+  _ = each_record(
     file,
     Schema([]),
-    line => found.push("{line.number} {line.cells.join("|")}"),
+    record => found.push("{record.number} {record.cells.join("|")}"),
   ) catch bad {
     return problem.in_words(bad.problems)
   }

@@ -1,10 +1,10 @@
 // Works out all that a sent sheet changes, and then saves it.
 import json { Json }
-import /src/cellar { Bottle, Wine }
+import /src/cellar { Wine }
 import /src/field { SortedDetails }
 import /src/state { Bottling, State, bottling }
 import ./column { Column }
-import ./entry { Entries, Entry }
+import ./proposal { Change, Draft, Proposal }
 import ./problem { BadSheet, Problem, max_problems }
 
 pub data Counts {
@@ -21,19 +21,19 @@ pub fn apply(edit state: State, sheet: [u8], new_id: fn() -> Text) -> Counts {
   claim if fails { identical(state, old state) }
   claim removes_nothing(old state, state)
 
-  Entries { columns, edits, additions } = entry.read_all(sheet, state)
+  Proposal { columns, edits, additions } = proposal.of(sheet, state)
   changed = changed_wines(edits, state)
   var holders = wines_by_identity(changed, state)
   repeated = repeated_wines(edits, holders, changed)
   ambiguous = ambiguous_rows(additions, holders, columns)
 
-  var entries = edits
-  for each in take additions { entries.push(placed(each, edit holders, new_id)) }
-  entries.sort_by_int(each => each.row)
+  var changes = edits
+  for each in take additions { changes.push(placed(each, edit holders, new_id)) }
+  changes.sort_by_int(each => each.row)
 
-  problems = clashes(entries, repeated, ambiguous, state)
+  problems = clashes(changes, repeated, ambiguous, state)
   if not problems.is_empty() { fail BadSheet { problems } }
-  save(edit state, entries)
+  save(edit state, changes)
 }
 
 spec fn removes_nothing(before: State, after: State) -> Bool {
@@ -43,7 +43,7 @@ spec fn removes_nothing(before: State, after: State) -> Bool {
   }
 }
 
-fn changed_wines(edits: [Entry], state: State) -> Map<Text, Wine> {
+fn changed_wines(edits: [Change], state: State) -> Map<Text, Wine> {
   var changed = Map<Text, Wine>()
   for each in edits {
     if state.wines.get(each.bottle.wine_id) != each.wine {
@@ -78,7 +78,7 @@ fn wines_by_identity(changed: Map<Text, Wine>, state: State) -> Map<Identity, Li
 // The wines that would be the same as one that's earlier in the sheet, or isn't in it. An earlier
 // release may have left two the same, and that's no fault of a sheet that changes neither.
 fn repeated_wines(
-  edits: [Entry],
+  edits: [Change],
   holders: Map<Identity, List<Text>>,
   changed: Map<Text, Wine>,
 ) -> Set<Text> {
@@ -96,7 +96,7 @@ fn repeated_wines(
 // The rows that would make a new wine which the sheet's columns can't tell from one of the
 // cellar's, each with the field that it lacks.
 fn ambiguous_rows(
-  additions: [Entry],
+  additions: [Draft],
   holders: Map<Identity, List<Text>>,
   columns: [Column],
 ) -> Map<Int, Text> {
@@ -144,23 +144,23 @@ fn narrowed(wine: Identity, fields: Set<Text>) -> Identity {
 
 // Gives a new bottle its id, and the wine that has its name and details, or else a new one.
 fn placed(
-  take addition: Entry,
+  take addition: Draft,
   edit holders: Map<Identity, List<Text>>,
   new_id: fn() -> Text,
-) -> Entry {
+) -> Change {
   wine_id = holders.get_or_insert_by(identity(addition.wine), () => [new_id()])[0]
-  Entry { ..addition, id: new_id(), bottle: Bottle { ..addition.bottle, wine_id } }
+  addition.with_ids(wine_id, new_id())
 }
 
 fn clashes(
-  entries: [Entry],
+  changes: [Change],
   repeated_wines: Set<Text>,
   ambiguous_rows: Map<Int, Text>,
   state: State,
 ) -> List<Problem> {
-  in_sheet = Set.of(entries.map(each => each.id))
+  in_sheet = Set.of(changes.map(each => each.bottle_id))
   var taken = Set<Bottling>(), problems = List<Problem>()
-  for each in entries {
+  for each in changes {
     key = bottling(each.bottle)
     is_taken = taken.has(key)
       or (state.bottles.find(it => it.bottling, key) is some((id, _)) and not in_sheet.has(id))
@@ -168,7 +168,7 @@ fn clashes(
 
     if ambiguous_rows.get(each.row) is some(name) {
       problems.push(ambiguity(each, :wine_detail(name)))
-    } else if repeated_wines.has(each.bottle.wine_id) and state.bottles.has(each.id) {
+    } else if repeated_wines.has(each.bottle.wine_id) and state.bottles.has(each.bottle_id) {
       problems.push(duplicate(each, "Another wine has that name and those details."))
     } else if is_taken {
       problems.push(duplicate(each, "The wine already has that vintage in that size."))
@@ -180,20 +180,20 @@ fn clashes(
   problems
 }
 
-fn duplicate(at: Entry, message: Str) -> Problem {
+fn duplicate(at: Change, message: Str) -> Problem {
   Problem { row: at.row, error: :duplicate, message }
 }
 
-fn ambiguity(at: Entry, needed: Column) -> Problem {
+fn ambiguity(at: Change, needed: Column) -> Problem {
   heading = needed.heading()
   message = "A wine of that name has a detail that the sheet leaves out. Add the column {heading}."
   Problem { row: at.row, error: :ambiguous, column: heading, message }
 }
 
 // Writes just the wines and bottles that differ.
-fn save(edit state: State, entries: [Entry]) -> Counts {
+fn save(edit state: State, changes: [Change]) -> Counts {
   var counts = Counts {}
-  for each in entries {
+  for each in changes {
     if state.wines.get(each.bottle.wine_id) != each.wine {
       if state.wines.has(each.bottle.wine_id) {
         counts.wines_changed += 1
@@ -204,14 +204,14 @@ fn save(edit state: State, entries: [Entry]) -> Counts {
       state.wines.put(each.bottle.wine_id, each.wine)
     }
 
-    if state.bottles.get(each.id) != each.bottle {
-      if state.bottles.has(each.id) {
+    if state.bottles.get(each.bottle_id) != each.bottle {
+      if state.bottles.has(each.bottle_id) {
         counts.bottles_changed += 1
       } else {
         counts.bottles_added += 1
       }
 
-      state.bottles.put(each.id, each.bottle)
+      state.bottles.put(each.bottle_id, each.bottle)
     }
   }
 

@@ -1,5 +1,5 @@
 // These tests fetch and send sheets on a plain State, with no server.
-import /src/cellar { Price, Prices, Stock, Year }
+import /src/cellar { Bottle, Price, Prices, Stock, Year }
 import /src/field { Details, Field, Number, Value }
 import /src/label { Label }
 import ./fetching
