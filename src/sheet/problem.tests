@@ -7,3 +7,14 @@ pub fn in_words(problems: [Problem]) -> List<Text> {
     "{found.row} {found.error}{place}"
   })
 }
+
+fn on_rows(rows: [Int], error: Fault) -> List<Problem> {
+  rows.map(row => Problem { row, error, message: "It clashes." })
+}
+
+test "each of the first 100 faulty rows is reported once, with the first of its problems" {
+  odd = on_rows(List.filled_by(100, i => 2 * i + 3), :ambiguous)
+  every_row = on_rows(List.filled_by(100, i => i + 2), :duplicate)
+  expect in_words(to_report(odd + every_row))
+    == List.filled_by(100, i => if i % 2 == 0 { "{i + 2} duplicate" } else { "{i + 2} ambiguous" })
+}

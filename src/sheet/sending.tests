@@ -1,8 +1,9 @@
 // These tests fetch and send sheets on a plain State, with no server.
-import /src/cellar { Bottle, Price, Prices, Stock, Year }
+import /src/cellar { Bottle, Price, Prices, Stock, Wine, Year }
 import /src/field { Details, Field, Number, Value }
 import /src/label { Label }
 import ./fetching
+import ./problem { Problem }
 
 fn empty_cellar() -> State {
   var state = State {}
