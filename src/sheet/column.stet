@@ -3,7 +3,8 @@ import /src/cellar { Bottle, Price, Prices, Stock, Wine, Year }
 import /src/field { Details, Field, Schema, Value }
 import /src/label { Label }
 import /src/template { Customer }
-import ./cell
+import ./figures
+import ./marks { marked, marked_number, unmarked }
 
 pub type Column =
   | id
@@ -74,15 +75,15 @@ pub fn Row.new(id: Str, stamp: Str, wine: Wine, bottle: Bottle) -> Row {
 
 pub fn Row.cell(self, column: Column) -> Text {
   text: Text? = match column {
-    :id => cell.marked(@id)
-    :stamp => cell.marked(@stamp)
-    :name => @name.map(name => cell.marked(name.words))
+    :id => marked(@id)
+    :stamp => marked(@stamp)
+    :name => @name.map(name => marked(name.words))
     :vintage => @vintage.map(year => "{year}")
-    :size => @size.map(size => cell.marked(size.words))
+    :size => @size.map(size => marked(size.words))
     :stock => @stock.map(count => "{count}")
-    :price(:restaurant) => @prices.restaurant.map(price => cell.price_text(price))
-    :price(:shop) => @prices.shop.map(price => cell.price_text(price))
-    :price(:private) => @prices.private.map(price => cell.price_text(price))
+    :price(:restaurant) => @prices.restaurant.map(price => figures.price_text(price))
+    :price(:shop) => @prices.shop.map(price => figures.price_text(price))
+    :price(:private) => @prices.private.map(price => figures.price_text(price))
     :wine_detail(name) => @wine_details.get(name).map(value => detail_cell(value))
     :bottle_detail(name) => @bottle_details.get(name).map(value => detail_cell(value))
   }
@@ -92,8 +93,8 @@ pub fn Row.cell(self, column: Column) -> Text {
 
 fn detail_cell(value: Value) -> Text {
   match value {
-    :number(number) => cell.marked_number(cell.number_text(number))
-    :text(text) => cell.marked(text.words)
+    :number(number) => marked_number(figures.number_text(number))
+    :text(text) => marked(text.words)
   }
 }
 
@@ -105,8 +106,8 @@ const a_label = "one line of 1 to 200 bytes"
 // Takes a cell's value, and an empty cell removes it. Text that the row already has isn't read
 // again, since an earlier release may have saved what would now be tidied or refused.
 pub fn Row.set(edit self, column: Column, written: Str, schema: Schema) {
-  text = cell.unmarked(written)
-  if text == cell.unmarked(@cell(column)) { return }
+  text = unmarked(written)
+  if text == unmarked(@cell(column)) { return }
 
   match column {
     :id => @id = text
@@ -129,14 +130,14 @@ fn unless_empty<T>(text: Str, take value: T?, expected: Str) -> T? {
   value
 }
 
-fn read_year(text: Str) -> Year? { Year.of(try cell.read_integer(text)) }
+fn read_year(text: Str) -> Year? { Year.of(try figures.read_integer(text)) }
 
-fn read_stock(text: Str) -> Stock? { Stock.of(try cell.read_integer(text)) }
+fn read_stock(text: Str) -> Stock? { Stock.of(try figures.read_integer(text)) }
 
 fn read_price(text: Str) -> Price? {
   unless_empty(
     text,
-    cell.read_price(text),
+    figures.read_price(text),
     "a price from 0,01 to 1000000, with at most two decimals",
   )
 }
@@ -154,7 +155,7 @@ fn read_value(text: Str, definition: Field) -> Value? {
   match definition.kind {
     :text | :choice => Value.text(try read_label(text, definition))
     :number => Value.number(
-      try unless_empty(text, cell.read_number(text), "a number with at most three decimals")
+      try unless_empty(text, figures.read_number(text), "a number with at most three decimals")
     )
   }
 }

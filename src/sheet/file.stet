@@ -1,8 +1,8 @@
 // Splits a file that was sent into its header and its rows.
 import csv
 import /src/field { Schema }
-import ./cell
 import ./column { Column }
+import ./marks { unmarked }
 import ./problem { BadSheet, Problem, max_problems }
 
 // A row that isn't empty, with a cell for each of the header's columns.
@@ -10,7 +10,7 @@ pub data Record { number: Int, columns: [Column], cells: [Text] }
 
 // A cell's text, which is empty if the sheet leaves its column out.
 pub fn Record.text(self, wanted: Column) -> Text {
-  if @columns.find(wanted) is some(at) { cell.unmarked(@cells[at]) } else { "" }
+  if @columns.find(wanted) is some(at) { unmarked(@cells[at]) } else { "" }
 }
 
 // Passes `accept` each record in turn, and returns the header's columns. Fails with the first

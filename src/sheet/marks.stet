@@ -1,11 +1,8 @@
-// How a value is written in a spreadsheet's cell, and read from one.
+// Marks text with a ' to keep a spreadsheet from running or altering it, and removes those marks.
 //
 // `csv.Writer.for_people` isn't used, since it quotes each decimal comma, and leaves French dates
 // to be converted.
 import text_search
-import /src/cellar { Euros, Price }
-import /src/field { Number }
-import /src/label
 
 // Excel shows no more of a number than this, and saves what it shows.
 const max_number_width = 11
@@ -24,14 +21,9 @@ const months = """
 // Puts a ' before text that a spreadsheet would run or alter. It may split the text at a comma or a
 // semicolon too, so a formula that follows one is also marked.
 pub fn marked(text: Str) -> Text {
-  var cell: Text = if is_at_risk(text) { "'" } else { "" }, rest = text
-  while rest.find_in(separators) is some(at) {
-    cell.add(rest[..at + 1])
-    rest = rest[at + 1..]
-    if starts_formula(rest) { cell.push('\'') }
-  }
-
-  cell + rest
+  var cell = with_inner_marks(text, :added)
+  if is_at_risk(text) { cell.insert(0, "'") }
+  cell
 }
 
 // The same, for a cell that's meant to be taken as a number.
@@ -41,20 +33,29 @@ pub fn marked_number(text: Str) -> Text {
 
 // Removes the marks. People also put one before their own figures, but that of 't Hoogh is kept.
 pub fn unmarked(cell: Str) -> Text {
-  whole = unmarked_inside(cell)
+  // The leading mark was decided on the text as it was before it had any inner ones. So those are
+  // undone first, and `is_at_risk` is asked about the very text that `marked` asked it about.
+  whole = with_inner_marks(cell, :removed)
   text = whole.strip_prefix("'") else return whole
   if is_at_risk(text) or has_digit(text) { text } else { whole }
 }
 
-fn unmarked_inside(cell: Str) -> Text {
-  var text = "", rest = cell
+type InnerMarks = added | removed
+
+// Adds or removes one ' at each formula that follows a comma or a semicolon.
+fn with_inner_marks(text: Str, marks: InnerMarks) -> Text {
+  var done = "", rest = text
   while rest.find_in(separators) is some(at) {
-    text.add(rest[..at + 1])
+    done.add(rest[..at + 1])
     rest = rest[at + 1..]
-    if starts_formula(rest) { rest = rest.trim_prefix("'") }
+    if not starts_formula(rest) { continue }
+    match marks {
+      :added => done.push('\'')
+      :removed => rest = rest.trim_prefix("'")
+    }
   }
 
-  text + rest
+  done + rest
 }
 
 // A formula that already has apostrophes counts too, so that reading never takes one of the text's
@@ -81,36 +82,17 @@ const not_letters = ascii_set_where(c => not c.is_letter())
 
 // Whether its only words are those that a number, a time or a date may have.
 fn reads_as_figure(text: Str) -> Bool {
-  var count = 0
+  var is_first = true
   for word in text_search.fold(text).split_in(not_letters) {
     if not word.bytes.any(byte => byte.is_letter()) { continue }
-    count += 1
     is_month = word.size >= 3 and months.words().any(month => month.starts_with(word))
-    if not (is_month or word is "am" | "pm" or (count == 1 and word is "e" | "t")) { return false }
+
+    // These are the exponent of 1E5, and the T of 2020-01-02T10:30. A figure has one at most, and
+    // no word before it. So text with two, as an id in hex may have, needs no mark.
+    is_infix = is_first and word is "e" | "t"
+    if not (is_month or is_infix or word is "am" | "pm") { return false }
+    is_first = false
   }
 
   true
-}
-
-pub fn price_text(price: Price) -> Text { price.text().replace(".", ",") }
-
-pub fn number_text(number: Number) -> Text {
-  number.text().without_trailing_zeros().replace(".", ",")
-}
-
-// A third decimal is refused even if it's 0, since 1.250 may well mean 1250.
-pub fn read_price(text: Str) -> Price? {
-  digits = try with_point(text)
-  if digits.cut('.').1 is some(decimals) and decimals.size > 2 { return none }
-  Price.of(try Euros.read(digits))
-}
-
-pub fn read_number(text: Str) -> Number? { Number.read(try with_point(text)) }
-
-pub fn read_integer(text: Str) -> Int? { label.tidied(text).to_int() }
-
-// An exponent is refused, since 2e5 is likelier to be a slip for 2€5 than to mean 200,000.
-fn with_point(text: Str) -> Text? {
-  digits = label.tidied(text).replace(",", ".")
-  if digits.bytes.any(byte => byte.is_letter()) { none } else { digits }
 }
