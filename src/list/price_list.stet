@@ -177,7 +177,7 @@ pub fn make(items: [Item], layout: Template, schema: Schema) -> PriceList {
   finished = numbered(pages + index_pages, layout)
   proof numbering_is_skipped(finished, front + back)
   proof shows_entries(lines_of(finished), entries, offers, items, layout)
-  proof sheets_stand_alone(finished, front, back)
+  proof pages_stand_alone(finished, front, back)
   proof each_reads_truly(finished, items, layout)
   proof index_stays_exact(index_entries, finished, front, back, offers, items, layout, schema)
   PriceList {

@@ -461,7 +461,7 @@ test "a printed list is true to the cellar" (
   expect list.unpriced == asked_for.filter(wanted => wanted.price is none).map(wanted => wanted.id)
 
   // The plain text has the same lines, on the same pages.
-  sheets = list.plain_text().split('\u{c}').filter(sheet => sheet != "")
-  expect sheets.map(sheet => sheet.lines().join("|"))
+  page_texts = list.plain_text().split('\u{c}').filter(text => text != "")
+  expect page_texts.map(text => text.lines().join("|"))
     == list.pages.map(page => page.lines.map(line => line.text).join("|"))
 }

@@ -22,8 +22,8 @@ data WineView is Json { id: Text, name: Label, details: Details }
 data WinePage { wines: List<WineView>, next: Text? }
 WinePage is Json { writes_null = true }
 
-type PageSize = Int where 1 <= it <= 200
-data Wanted is http.Query { from: Text = "", limit: PageSize = 50 }
+type WinesPerPage = Int where 1 <= it <= 200
+data Wanted is http.Query { from: Text = "", limit: WinesPerPage = 50 }
 
 fn view(id: Str, wine: Wine) -> WineView { WineView { id, name: wine.name, details: wine.details } }
 

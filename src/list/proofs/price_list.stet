@@ -14,16 +14,16 @@ spec fn is_offer_of(offer: Offer, items: [Item], layout: Template) -> Bool {
   }
 }
 
-spec fn is_numbered(sheet: NumberedPage, page: Page, number: Int, width: Int) -> Bool {
-  sheet.number == number
-    and adds_header(sheet, page)
-    and is_header(sheet.lines[..header_height], number, width)
+spec fn is_numbered(numbered_page: NumberedPage, page: Page, number: Int, width: Int) -> Bool {
+  numbered_page.number == number
+    and adds_header(numbered_page, page)
+    and is_header(numbered_page.lines[..header_height], number, width)
 }
 
-spec fn adds_header(sheet: NumberedPage, page: Page) -> Bool {
-  sheet.lines.size == header_height + page.lines.size
-    and sheet.lines[header_height..] == page.lines
-    and every line in sheet.lines[..header_height] { is_plain(line) }
+spec fn adds_header(numbered_page: NumberedPage, page: Page) -> Bool {
+  numbered_page.lines.size == header_height + page.lines.size
+    and numbered_page.lines[header_height..] == page.lines
+    and every line in numbered_page.lines[..header_height] { is_plain(line) }
 }
 
 spec fn is_header(lines: [Line], number: Int, width: Int) -> Bool {
@@ -63,18 +63,19 @@ proof fn page_keeps(blocks: [Block], holds: fn(Line) -> Bool) {
   if blocks.size > 1 { page_keeps(blocks[..blocks.size - 1], holds) }
 }
 
-proof fn numbering_is_skipped(sheets: [NumberedPage], pages: [Page]) {
-  require sheets.size == pages.size, every at, sheet in sheets { adds_header(sheet, pages[at]) }
-  claim read_from_top(lines_of(sheets)) == read_from_top(pages.flat_map(page => page.lines))
-  decreases sheets.size
+proof fn numbering_is_skipped(finished: [NumberedPage], pages: [Page]) {
+  require finished.size == pages.size,
+    every at, numbered_page in finished { adds_header(numbered_page, pages[at]) }
+  claim read_from_top(lines_of(finished)) == read_from_top(pages.flat_map(page => page.lines))
+  decreases finished.size
 
-  if sheets.last() is some(sheet) {
-    last = sheets.size - 1
+  if finished.last() is some(numbered_page) {
+    last = finished.size - 1
     top = reading.Reading { open: [], seen: [] }
-    above = lines_of(sheets[..last])
-    numbering_is_skipped(sheets[..last], pages[..last])
-    reading.reads_on(top, above, sheet.lines)
-    reading.reads_on(read_from_top(above), sheet.lines[..header_height], pages[last].lines)
+    above = lines_of(finished[..last])
+    numbering_is_skipped(finished[..last], pages[..last])
+    reading.reads_on(top, above, numbered_page.lines)
+    reading.reads_on(read_from_top(above), numbered_page.lines[..header_height], pages[last].lines)
     reading.reads_on(top, pages[..last].flat_map(page => page.lines), pages[last].lines)
   }
 }
@@ -212,9 +213,12 @@ proof fn page_starts_outermost(blocks: [Block]) {
   if blocks.size > 1 { page_starts_outermost(blocks[..blocks.size - 1]) }
 }
 
-proof fn sheets_stand_alone(sheets: [NumberedPage], pages: [Page], index_pages: [Page]) {
-  require sheets.size == pages.size + index_pages.size
-  require every at, sheet in sheets { adds_header(sheet, (pages + index_pages)[at]) }
+proof fn pages_stand_alone(finished: [NumberedPage], pages: [Page], index_pages: [Page]) {
+  require finished.size == pages.size + index_pages.size
+  require every at, numbered_page in finished {
+    adds_header(numbered_page, (pages + index_pages)[at])
+  }
+
   require every page in pages { page.lines == paging.laid_out(page.blocks) }
   require every block in pages.flat_map(page => page.blocks) {
     reading.starts_outermost(block.lines())
@@ -224,7 +228,7 @@ proof fn sheets_stand_alone(sheets: [NumberedPage], pages: [Page], index_pages: 
     every line in page.lines { is_plain(line) }
   }
 
-  claim every sheet in sheets { reading.stands_alone(sheet.lines) }
+  claim every numbered_page in finished { reading.stands_alone(numbered_page.lines) }
 
   prove every page in pages {
     page.lines.is_empty() or reading.starts_outermost(page.lines)
@@ -250,14 +254,14 @@ proof fn tears_off(above: [Line], lines: [Line], items: [Item], layout: Template
   }
 }
 
-proof fn each_reads_truly(sheets: [NumberedPage], items: [Item], layout: Template) {
-  require reads_truly(lines_of(sheets), items, layout)
-  require every sheet in sheets { reading.stands_alone(sheet.lines) }
-  claim every sheet in sheets { reads_truly(sheet.lines, items, layout) }
-  decreases sheets.size
+proof fn each_reads_truly(finished: [NumberedPage], items: [Item], layout: Template) {
+  require reads_truly(lines_of(finished), items, layout)
+  require every numbered_page in finished { reading.stands_alone(numbered_page.lines) }
+  claim every numbered_page in finished { reads_truly(numbered_page.lines, items, layout) }
+  decreases finished.size
 
-  if sheets.last() is some(last) {
-    earlier = sheets[..sheets.size - 1]
+  if finished.last() is some(last) {
+    earlier = finished[..finished.size - 1]
     tears_off(lines_of(earlier), last.lines, items, layout)
     each_reads_truly(earlier, items, layout)
   }
@@ -265,7 +269,7 @@ proof fn each_reads_truly(sheets: [NumberedPage], items: [Item], layout: Templat
 
 proof fn index_stays_exact(
   entries: [IndexEntry],
-  sheets: [NumberedPage],
+  finished: [NumberedPage],
   pages: [Page],
   index_pages: [Page],
   offers: [Offer],
@@ -276,13 +280,16 @@ proof fn index_stays_exact(
   spec offered = offers.map(offer => offer.item)
 
   require items.all_distinct(item => item.bottle_id), are_offers_of(offers, items, layout)
-  require sheets.size == pages.size + index_pages.size
-  require every at, sheet in sheets { adds_header(sheet, (pages + index_pages)[at]) }
+  require finished.size == pages.size + index_pages.size
+  require every at, numbered_page in finished {
+    adds_header(numbered_page, (pages + index_pages)[at])
+  }
+
   require every page in index_pages {
     every line in page.lines { is_plain(line) }
   }
 
-  require every line in lines_of(sheets) {
+  require every line in lines_of(finished) {
     every id in line.bottle_ids {
       any offer in offers { offer.item.bottle_id == id }
     }
@@ -296,7 +303,7 @@ proof fn index_stays_exact(
     }
   }
 
-  claim is_exact(entries, sheets, items, layout, schema)
+  claim is_exact(entries, finished, items, layout, schema)
 
   offered_item(offers, items, layout)
 }
