@@ -7,6 +7,10 @@ import ./cellar { Bottle, Tally, Wine }
 import ./field { Field, Schema }
 import ./template { Template }
 
+// The quotas. Their messages in `State.rules` have to be literals, so each repeats its number.
+const max_own_fields = 30
+const max_templates = 100
+const max_wines = 20_000
 pub const max_bottles = 20_000
 
 pub data WineIndexes { name: store.Index<Text> }
@@ -49,6 +53,13 @@ pub State is store.Tables
 pub const database = saved_state.Database<State>.new()
 
 pub fn State.schema(self) -> Schema { Schema(@fields.all().to_list()) }
+
+// For a bottle that's in the cellar, whose wine `rules` keeps there too.
+pub fn State.wine_of(self, bottle: Bottle) -> Wine {
+  claim identical(some(result), @wines.row(bottle.wine_id))
+
+  @wines.get(bottle.wine_id) else panic("every bottle has its wine")
+}
 
 pub fn State.tally(self, id: Str, bottle: Bottle) -> Tally {
   Tally { stock: bottle.stock, changes: @stock_changes.get(id) else 0 }
@@ -96,17 +107,17 @@ pub State is saved_state.Stored {
     // A request may go over a quota, and then gets 409 with the message.
     tx.guard_rule(
       "field quota",
-      fields.all().keys().count(name => not field.is_built_in(name)) <= 30,
+      fields.all().keys().count(name => not field.is_built_in(name)) <= max_own_fields,
       message: "A cellar has at most 30 fields of its own.",
     )
     tx.guard_rule(
       "template quota",
-      templates.size() <= 100,
+      templates.size() <= max_templates,
       message: "A cellar has at most 100 templates.",
     )
     tx.guard_rule(
       "wine quota",
-      wines.size() <= 20_000,
+      wines.size() <= max_wines,
       message: "A cellar has at most 20,000 wines.",
     )
     tx.guard_rule(

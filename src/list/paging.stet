@@ -70,6 +70,9 @@ pub spec fn laid_out(blocks: [Block]) -> [Line] {
 
 // Fills each page with as many blocks as fit in `room` lines.
 pub fn paginate(blocks: [Block], room: Int) -> List<Page> {
+  // A taller block would overflow its page. The first line tests for one at run time, even in a
+  // test or a build that proves nothing. The second makes each caller prove that there's none,
+  // where the first alone would let it risk a panic.
   require every block in blocks { block.height() <= room }
   proved require every block in blocks { block.height() <= room }
   claim every page in result { is_sound_page(page.lines, room) }

@@ -9,10 +9,10 @@ import /src/list/price_list { PageTooShort, PriceList }
 import /src/list/selection { Item }
 import /src/state { database, State }
 import /src/template { Height }
+import ./limits
 
 pub fn add_routes(edit router: http.Router<Text>) {
-  // These limits leave room for the longest list that the quotas allow.
-  router.with(http.Options { memory: 2 << 30, cpu: 60s, time_limit: 2m }, group => {
+  router.with(limits.whole_cellar, group => {
     group.read("GET /lists/:name", as_json)
     group.read("GET /lists/:name/text", as_text)
   })
@@ -54,7 +54,7 @@ fn all_items(state: State) -> List<Item> {
 
   state.bottles.all().keys().map(id => {
     bottle = state.bottles.get(id) else panic("its key was just read")
-    Item(id, bottle, state.wines.get(bottle.wine_id) else panic("every bottle has its wine"))
+    Item(id, bottle, state.wine_of(bottle))
   })
 }
 

@@ -10,10 +10,10 @@ import /src/sheet/fetching
 import /src/sheet/problem { BadSheet, Problem }
 import /src/sheet/sending
 import /src/state { database }
+import ./limits
 
 pub fn add_routes(edit router: http.Router<Text>) {
-  // These limits leave room for the largest cellar that the quotas allow.
-  router.with(http.Options { memory: 2 << 30, cpu: 60s, time_limit: 2m }, group => {
+  router.with(limits.whole_cellar, group => {
     group.read("GET /sheet", fetch)
     group.with(http.Options { max_body: 16 << 20 }, upload => upload.write("POST /sheet", send))
   })

@@ -58,8 +58,7 @@ pub fn of(sheet: [u8], state: State) -> Proposal {
 
     ids.add(id)
 
-    wine = state.wines.get(bottle.wine_id) else panic("every bottle has its wine")
-    change = edited(record, id, wine, bottle, state.tally(id, bottle), schema)
+    change = edited(record, id, state.wine_of(bottle), bottle, state.tally(id, bottle), schema)
     first_at = first_of_wine.get_or_insert(bottle.wine_id, asked.edits.size)
     if asked.edits.get(first_at) is some(first) and first.wine != change.wine {
       message = "Row {first.row} is of the same wine, and has another value."
