@@ -1,5 +1,4 @@
 // Has the built server take and give sheets of 20,000 rows, and files of the largest size.
-import exec
 import web
 import ./helpers/built { Counts, call, send_sheet, sheet_request }
 
@@ -67,5 +66,5 @@ fn main() {
   expect_counts(api, delivery, Counts { wines_changed: 19_999, bottles_changed: 20_000 })
   expect_refusal(api, "/sheet", new_wines(800_000), 422, `"row":101,"error":"ambiguous"`)
 
-  if exec.stop(server, :term, 30s) is not :exited(0) { panic("the server didn't stop cleanly") }
+  built.stop(server)
 }

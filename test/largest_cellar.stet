@@ -11,9 +11,6 @@ const bottle_count = 20_000
 const field_count = 30
 
 data Saved is Json { id: Text }
-data Line { kind: Text, text: Text, bottle_id: Text? }
-data Page { lines: List<Line> }
-data PriceList is Json { pages: List<Page> }
 
 fn longest_label(number: Int) -> Text { "Grand Cru ".repeat(19) + number.zero_pad(10) }
 
@@ -44,7 +41,7 @@ fn check_list(api: web.Client, ids: [Text], width: Int) {
     .object("page", json.object().put("width", width).put("lines", 500))
   _ = call(api, "PUT", "/templates/all", layout.finish())
 
-  list = json.decode<PriceList>(call(api, "GET", "/lists/all").body)
+  list = built.get_list(api, "all")
   listed = list.pages.flat_map(page => page.lines.filter_map(line => line.bottle_id))
   if listed.sorted() != ids.sorted() { panic("a bottle is lost or repeated") }
   for page in list.pages {
@@ -97,5 +94,5 @@ fn main() {
 
   for width in [40, 200] { check_list(api, ids, width) }
 
-  if exec.stop(server, :term, 30s) is not :exited(0) { panic("the server didn't stop cleanly") }
+  built.stop(server)
 }

@@ -1,15 +1,10 @@
 // Has the built server join the longest lines, in a full cellar whose sizes come in every vintage.
-import exec
-import json { Json }
+import json
 import web
 import ./helpers/built { call }
 
 const bottle_count = 20_000
 const vintage_count = 9_001  // Each year of four digits, and NM.
-
-data Line { kind: Text, text: Text, bottle_ids: List<Text>? }
-data Page { lines: List<Line> }
-data PriceList is Json { pages: List<Page> }
 
 fn row(number: Int) -> Text {
   age = number % vintage_count
@@ -33,7 +28,7 @@ fn main() {
   _ = built.send_sheet(api, "name;vintage;size;stock;price.shop\n" + rows.join(""))
 
   lay_out(api, 200)
-  list = json.decode<PriceList>(call(api, "GET", "/lists/all").body)
+  list = built.get_list(api, "all")
   ids = list.pages.flat_map(page => page.lines.filter_map(line => line.bottle_ids))
   if ids.size != 3 or Set.of(ids.flat_map(line => line)).size != bottle_count {
     panic("the bottles aren't on one line for each size")
@@ -51,5 +46,5 @@ fn main() {
     panic("the refusal doesn't name the oldest bottle")
   }
 
-  if exec.stop(server, :term, 30s) is not :exited(0) { panic("the server didn't stop cleanly") }
+  built.stop(server)
 }

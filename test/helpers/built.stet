@@ -19,6 +19,11 @@ pub fn start() -> exec.Child {
   server
 }
 
+// Asks the server to stop, which it has to do cleanly.
+pub fn stop(take server: exec.Child) {
+  if exec.stop(server, :term, 30s) is not :exited(0) { panic("the server didn't stop cleanly") }
+}
+
 pub fn call(api: web.Client, method: Str, path: Url, body: Str = "") -> web.Response {
   var request = web.Request { method, max_body: 1 << 30, timeout: 2m }
   if body != "" { request.body = :bytes("application/json", body) }
@@ -32,6 +37,16 @@ pub fn owner() -> web.Client {
   token = api.post_json<Session>("/login", `{"name":"owner","password":"owner password"}`).token
   api.auth = web.bearer_from_secret(copy token, url)
   api
+}
+
+// The parts of a list's JSON that the scripts read.
+pub data Line { kind: Text, text: Text, bottle_id: Text?, bottle_ids: List<Text>? }
+pub data Page { lines: List<Line> }
+pub data PriceList { pages: List<Page> }
+pub PriceList is Json
+
+pub fn get_list(api: web.Client, name: Str) -> PriceList {
+  json.decode<PriceList>(call(api, "GET", "/lists/{name}").body)
 }
 
 pub data Counts {
