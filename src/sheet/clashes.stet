@@ -87,11 +87,12 @@ fn original_of(ids: [Text], first_rows: Map<Text, Int>) -> Text {
 }
 
 // The rows whose bottle would be the same as one that isn't in the sheet, or is earlier in it.
-// `changes` are in row order.
-pub fn duplicate_bottles(changes: [Change], state: State) -> List<Problem> {
+// `changes` are in row order, and none after `last_row` is reported.
+pub fn duplicate_bottles(changes: [Change], last_row: Int?, state: State) -> List<Problem> {
   in_sheet = Set.of(changes.map(each => each.bottle_id))
   var taken = Set<Bottling>(), problems = List<Problem>()
   for each in changes {
+    if last_row is some(last) and each.row > last { break }
     key = bottling(each.bottle)
     is_taken = taken.has(key)
       or (state.bottles.find(it => it.bottling, key) is some((id, _)) and not in_sheet.has(id))

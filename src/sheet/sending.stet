@@ -3,7 +3,7 @@ import json { Json }
 import /src/state { State }
 import ./clashes
 import ./matching { CellarWines }
-import ./problem { BadSheet }
+import ./problem { BadSheet, max_problems }
 import ./proposal { Change, Proposal }
 
 pub data Counts {
@@ -22,15 +22,18 @@ pub fn apply(edit state: State, sheet: [u8], new_id: fn() -> Text) -> Counts {
 
   Proposal { columns, edits, additions } = proposal.of(sheet, state)
   wines = CellarWines(edits, state)
-  of_wines =
+  of_wines = problem.to_report(
     clashes.ambiguous_wines(additions, columns, wines) + clashes.duplicate_wines(edits, wines)
+  )
 
   var changes = edits
   changes.append(matching.placed(additions, wines, new_id))
   changes.sort_by_int(each => each.row)
 
-  // If both a row's wine and its bottle clash, it's told of the wine.
-  problems = problem.to_report(of_wines + clashes.duplicate_bottles(changes, state))
+  // If the wines' problems already fill a reply, no later row would be listed. A row whose wine and
+  // bottle both clash is told of its wine.
+  last_row = of_wines.get(max_problems - 1)?.row
+  problems = problem.to_report(of_wines + clashes.duplicate_bottles(changes, last_row, state))
   if not problems.is_empty() { fail BadSheet { problems } }
   save(edit state, changes)
 }

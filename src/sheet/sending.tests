@@ -42,3 +42,17 @@ test "two wines that an earlier release left the same are no fault, and the firs
   magnum = state.bottles.all().values().first_where(bottle => bottle.size == Label("Magnum"))
   expect magnum?.wine_id == first
 }
+
+test "a refusal has the first 100 rows that clash, whether by their wine or their bottle" {
+  var state = empty_cellar()
+  expect send(edit state, "name;size;wine.producer\nAnjou;Demie;Huet\nChinon;Demie;") is :saved(_)
+
+  // Each Anjou is ambiguous, and each Chinon is in the cellar already.
+  names = List.filled_by(150, at => if at % 10 == 0 { "Chinon" } else { "Anjou" })
+  wanted = List.filled_by(100, at => {
+    if names[at] == "Chinon" { "{at + 2} duplicate" } else { "{at + 2} ambiguous wine.producer" }
+  })
+
+  sheet = "name;size\n" + names.map(name => "{name};Demie\n").join("")
+  expect send(edit state, sheet) == :refused(wanted)
+}
