@@ -1,54 +1,47 @@
 # Wine List Templates
 
-An HTTP service that keeps one wine merchant's cellar, and prints price lists from it for restaurants, shops and private buyers.
+This is an HTTP service for a wine merchant who sells to restaurants, shops and private buyers. It keeps one cellar, and prints a price list from it for each kind of customer.
 
-The owner defines fields, their orderings and templates, and staff keep prices and stock. A list groups the wines, folds each one's vintages together, lifts shared details into headings, and comes as pages of text lines with an index.
+The owner defines the *fields* that describe a wine, such as its region, and saves *templates*, which say whom a list is for and how it's laid out. Staff enter the wines and their *bottles*, each of which is one vintage in one size, and keep the prices and stock. They can do that one request at a time, or in a spreadsheet, by way of a CSV file that's called a *sheet*.
 
-## Running it
-
-    stet build
-    OWNER_NAME=odile OWNER_PASSWORD='a long password' tmp/main
-
-The first start makes the owner's account. `HOST` and `PORT` (127.0.0.1:8080) say where it listens, `HOSTS` lists the names that it answers to, and `DATA` (data/) is its folder.
-
-Back that folder up before you install a new release, since an older one may no longer read it. If a new one won't start because two bottles share a key, they were entered with two spellings of one size. Its log names them, and you can remove one with the older release.
-
-Fetch new sheets after you upgrade from a release that didn't count changes of stock. Every row of a sheet that was fetched from it is `stale`.
-
-### If the owner's password is lost or stolen
-
-Restart with an `OWNER_NAME` that no owner has ever had and no staff member has, and a new `OWNER_PASSWORD`. Before it answers any request, the server makes that account and removes every other owner's, so their passwords and tokens stop working. Staff, their sessions and the cellar stay as they are.
-
-Then sign in, to be sure that it worked. If `OWNER_NAME` is unset, or names a staff member or a removed owner, or the account can't be made (its password may be too short), the server starts with no account changed. Last, look at `GET /staff`, and remove anyone whom a thief added or whose password they may know.
-
-To hand the cellar over to a staff member, remove them from the staff, and then restart with their name. A start that changes no account doesn't use up its name. But earlier releases did use up a staff member's, and such a name stays refused, so choose another.
-
-Naming an owner who already exists also removes any others, but doesn't change that owner's password. An owner who can still sign in may use `POST /password` instead.
+A list groups the wines, folds each one's vintages together, and lifts shared details into headings. It comes as pages of text lines, with an index.
 
 ## A first list
+
+You need Stet, bash, and curl 7.82 or later. In the project's folder, build the server and start it. The first start makes the owner's account, and a folder named data/ for the cellar.
+
+```sh
+stet build
+OWNER_NAME=odile OWNER_PASSWORD='a long password' tmp/main
+```
+
+Leave it running, and paste this into bash in another terminal. Its first lines sign in, and define `api`, which sends a request as the owner.
 
 ```sh
 pick() { sed -E "s/.*\"$1\":\"([^\"]*)\".*/\1/"; }
 token=$(curl -s 127.0.0.1:8080/login --json '{"name":"odile","password":"a long password"}' | pick token)
-api() { curl -s -X "$1" "127.0.0.1:8080$2" -H "Authorization: Bearer $token" ${3:+--json} ${3:+"$3"}; }
+api() { curl -s -w '\n' -X "$1" "127.0.0.1:8080$2" -H "Authorization: Bearer $token" ${3:+--json} ${3:+"$3"}; }
 
+# Define the fields, and the order of the regions and the sizes.
 api PUT /fields/region '{"order":["Champagne","Loire","Bourgogne"]}'
 api PUT /fields/size '{"kind":"choice","order":["Demie","75 cl","Magnum"]}'
 api PUT /fields/grape '{}'
 api PUT /fields/producer '{"prefix":"Domaine "}'
 
+# Enter two wines, and their bottles.
 wine=$(api POST /wines '{"name":"Vouvray","details":{"region":"Loire","grape":"Chenin","producer":"Huet"}}' | pick id)
 api POST /wines/$wine/bottles '{"vintage":2020,"size":"Magnum","stock":6,"prices":{"restaurant":58,"private":85}}'
 api POST /wines/$wine/bottles '{"vintage":2019,"size":"75 cl","stock":48,"prices":{"restaurant":26.5}}'
 wine=$(api POST /wines '{"name":"Savennières","details":{"region":"Loire","grape":"Chenin","producer":"Laureau"}}' | pick id)
 api POST /wines/$wine/bottles '{"vintage":2021,"size":"75 cl","stock":24,"prices":{"restaurant":21}}'
 
+# Save a template for restaurants, and print its list.
 api PUT /templates/restaurants '{"title":"Tarif restaurants","customer":"restaurant",
   "filters":{"vintage":{"min":2015}},"group_by":["region"],"describe":["producer","grape"],"page":{"width":48}}'
 api GET /lists/restaurants/text
 ```
 
-The last call prints these two pages, with a form feed between them:
+Most calls print what they saved, and the last prints these two pages, with a form feed between them. Both wines are Chenin, so that has moved up into the Loire's heading.
 
 ```text
 Tarif restaurants                           p. 1
@@ -108,7 +101,7 @@ Both reply `{"wines_added":0,"wines_changed":0,"bottles_added":0,"bottles_change
 
 ## Routes
 
-The owner can do all that staff can. An error has an `error` code, a `message`, and often the `field` that's wrong. A write that repeats an `idempotency-key` header isn't done twice. A key lasts a day, so a retry after that is done again.
+The owner can do all that staff can. A request carries its token in an `Authorization: Bearer` header. An error has an `error` code, a `message`, and often the `field` that's wrong. A write that repeats an `idempotency-key` header isn't done twice. A key lasts a day, so a retry after that is done again.
 
 | Who | Route | Body or reply |
 |-|-|-|
@@ -126,7 +119,9 @@ The owner can do all that staff can. An error has an `error` code, a `message`, 
 
 A `PATCH` keeps what it leaves out, and a null removes a price, a detail or a vintage.
 
-**A field's `kind`** is `text` (the default), `number`, or `choice`, which takes only the values in its `order`. The fields `name`, `vintage` and `size` always exist, and the owner may redefine `size`.
+### Fields and templates
+
+A field's `kind` is `text` (the default), `number`, or `choice`, which takes only the values in its `order`. The fields `name`, `vintage` and `size` always exist, and the owner may redefine `size`.
 
 | In a template | Meaning | Default |
 |-|-|-|
@@ -140,15 +135,19 @@ A `PATCH` keeps what it leaves out, and a null removes a price, a detail or a vi
 | `page` | Its `width` (40 to 200) and `lines` (6 to 500) | 72 and 60 |
 | `join_vintages` | Whether a wine's vintages of one size and price share a line | `false` |
 
-**A list's JSON** has its `customer`, its `pages`, an `index` of each `term` with its `pages`, and `unpriced`: the ids of bottles that were left off only because they have no price for that customer. A page has a `number` and `lines`. A line has `text` and a `kind` (`title`, `blank`, `heading`, `wine`, `bottle` or `index`), and one with a price has `bottle_ids`, in the order of their vintages, and the first of them as its `bottle_id`.
+### Lists
 
-**`look_alike`**, also in the JSON, warns of wines that a customer couldn't tell apart. It's a list of lists of wine ids, both in the list's order. Each has two or more wines whose headings have the same text, details included, in one innermost group, or in the whole list if it has no groups. To tell them apart, describe or group by a field in which they differ.
+A list's JSON has its `customer`, its `pages`, an `index` of each `term` with its `pages`, and `unpriced`: the ids of bottles that were left off only because they have no price for that customer. A page has a `number` and `lines`. A line has `text` and a `kind` (`title`, `blank`, `heading`, `wine`, `bottle` or `index`), and one with a price has `bottle_ids`, in the order of their vintages, and the first of them as its `bottle_id`.
 
-**A list's text** goes to customers, so it has no warnings. Its reply has two headers instead: `unpriced-bottles` counts `unpriced`, and `look-alike-wines` counts the different ids in `look_alike`.
+`look_alike`, also in the JSON, warns of wines that a customer couldn't tell apart. It's a list of lists of wine ids, both in the list's order. Each has two or more wines whose headings have the same text, details included, in one innermost group, or in the whole list if it has no groups. To tell them apart, describe or group by a field in which they differ.
 
-**A page has to have room for any bottle:** the two title lines, all of its headings as they'd print at the top of a page, with "(suite)" on those that began earlier, and its own lines. That holds whether or not a page would start there. Otherwise the reply is 422 `page_too_short`, with the `bottle_id` that needs most (the first in the list, on a tie) and its `lines_needed`. A shared line counts as its oldest bottle's. Above 500, the message says to widen the page or print fewer details.
+A list's text goes to customers, so it has no warnings. Its reply has two headers instead: `unpriced-bottles` counts `unpriced`, and `look-alike-wines` counts the different ids in `look_alike`.
 
-**A sheet** has a row for each bottle. Its columns are `id`, `stamp`, `name`, `vintage`, `size`, `stock`, `price.restaurant`, `price.shop` and `price.private`, then `wine.F` and `bottle.F` for each field F. Text that a spreadsheet would run or alter has a leading ', which reading removes. So does a formula after a comma or a semicolon, as in `X,'=1+1,`, in case the file is split there.
+A page has to have room for any bottle: the two title lines, all of its headings as they'd print at the top of a page, with "(suite)" on those that began earlier, and its own lines. That holds whether or not a page would start there. Otherwise the reply is 422 `page_too_short`, with the `bottle_id` that needs most (the first in the list, on a tie) and its `lines_needed`. A shared line counts as its oldest bottle's. Above 500, the message says to widen the page or print fewer details.
+
+### Sheets
+
+A sheet has a row for each bottle. Its columns are `id`, `stamp`, `name`, `vintage`, `size`, `stock`, `price.restaurant`, `price.shop` and `price.private`, then `wine.F` and `bottle.F` for each field F. Text that a spreadsheet would run or alter has a leading ', which reading removes. So does a formula after a comma or a semicolon, as in `X,'=1+1,`, in case the file is split there.
 - A sheet that's sent may have up to 16 MB, so send a larger one with fewer columns or in parts. It's saved whole or not at all, and never removes a wine or a bottle.
 - Columns come in any order. One that's left out keeps its values, and an empty cell removes its value. A decimal point will do for a comma, but a price can't have three decimals.
 - A row with an `id` changes that bottle and its wine, and needs its `stamp`. A `stock` that's as fetched leaves the stock alone.
@@ -167,13 +166,48 @@ A quota gives 409. Other faults give 422 `bad_sheet`, whose `problems` has the f
 | `duplicate` | An id is there twice, or the sheet would leave two wines or two bottles the same |
 | `ambiguous` | The row would make a new wine, and one of the cellar's differs from it only in `wine.` columns that the sheet leaves out. Add the `column` that's named, with that wine's value to join it, or an empty cell to make another |
 
-An ordinary sheet of 20,000 rows takes about 0.2 s either way. Other writes, such as sales, wait while one is checked and saved. With every value at its 200 bytes, a fetched sheet is 250 MB and takes 2 s, and changing all of its rows takes about 5 s.
+## Limits
+
+These can give a list or a cellar that you didn't intend, with no warning:
+- `look_alike` misses headings that differ only by a lifted size or vintage, such as "Meursault" and "Meursault — 75 cl". Leave `size` and `vintage` out of `describe` to get the warning.
+- It also misses headings that differ only by a dash, a quote or œ, such as Cœur and Coeur, so spell each name in one way. And it misses two wines where one's region is typed as "Non précisé" and the other has none, so leave an unknown region empty.
+- One row of a sheet changes its whole wine, even for bottles that aren't in the sheet. Send all of a wine's rows together, and look at a preview's `wines_changed`.
+- Sorting a sheet without its `id` and `stamp` columns can swap wines, so always sort whole rows.
+- A file that's cut short in its last cell is saved, so a price of 26,50 can become 2. If you make `stamp` the last column, such a row is refused.
+- In a `text` field, a slip of case passes a `none_of`, since "bourgogne" isn't "Bourgogne". And "75cl" is another size than "75 cl". Making the field a `choice` cures both.
+- A narrow line can break inside its size, between "75" and "cl". Widen the page, or group by `size`.
+
+`GET /wines/:id/bottles` has no pages, so it can run out of memory for a wine with thousands of bottles. `GET /sheet` gives them all.
 
 A cellar may have 30 fields of its own, 100 templates, 20,000 wines and 20,000 kinds of bottle. With every value at its 200 bytes and the narrowest page, the longest list is about 650 MB of JSON, needs 2.7 GB of memory, and may take over ten seconds. A server with too little memory for a list answers 507 or 503. It may give that 503 on every try, despite its `Retry-After`.
 
-## What's proved, and what isn't
+An ordinary sheet of 20,000 rows takes about 0.2 s either way. Other writes, such as sales, wait while one is checked and saved. With every value at its 200 bytes, a fetched sheet is 250 MB and takes 2 s, and changing all of its rows takes about 5 s.
 
-**Proved of every finished list,** by the claims of `make` in src/list/price_list.stet:
+## Running the server
+
+`HOST` and `PORT` say where the server listens, which is 127.0.0.1:8080 by default. `HOSTS` lists the names that it answers to, and `DATA` names its folder in place of data/.
+
+### Upgrading
+
+Back the data folder up before you install a new release, since an older one may no longer read it. If a new one won't start because two bottles share a key, they were entered with two spellings of one size. Its log names them, and you can remove one with the older release.
+
+Fetch new sheets after you upgrade from a release that didn't count changes of stock. Every row of a sheet that was fetched from it is `stale`.
+
+### If the owner's password is lost or stolen
+
+Restart with an `OWNER_NAME` that no owner has ever had and no staff member has, and a new `OWNER_PASSWORD`. Before it answers any request, the server makes that account and removes every other owner's, so their passwords and tokens stop working. Staff, their sessions and the cellar stay as they are.
+
+Then sign in, to be sure that it worked. If `OWNER_NAME` is unset, or names a staff member or a removed owner, or the account can't be made (its password may be too short), the server starts with no account changed. Last, look at `GET /staff`, and remove anyone whom a thief added or whose password they may know.
+
+To hand the cellar over to a staff member, remove them from the staff, and then restart with their name. A start that changes no account doesn't use up its name. But earlier releases did use up a staff member's, and such a name stays refused, so choose another.
+
+Naming an owner who already exists also removes any others, but doesn't change that owner's password. An owner who can still sign in may use `POST /password` instead.
+
+## What's proved
+
+`stet prove` proves these for every input. The proofs don't rule out a panic or running out of memory, and they take the store and the HTTP library on trust.
+
+These are proved of every finished list, by the claims of `make` in src/list/price_list.stet. They know which bottles or heading a line stands for, and which price or term it was given, but they don't read its other words.
 - Each bottle that has the stock, passes the filters and has a price for the customer is on the list once, and no other is.
 - A bottle's line ends with that customer's price.
 - Bottles share a line only if the template has `join_vintages`, and they have the same wine, size, price for that customer and described details, vintage aside.
@@ -183,40 +217,36 @@ A cellar may have 30 fields of its own, 100 templates, 20,000 wines and 20,000 k
 - The `index` has each term once, and cites exactly the pages that have a bottle with that term, by the number that's printed on them.
 - A list is refused just when some bottle's wrapped lines and headings are too tall for a page. The refusal gives the first of the tallest, and its height.
 
-**Proved of single steps in making a list:**
+These are proved of single steps in making a list:
 - A list is made from all of the stored bottles. Each has its wine's details, unless it has its own.
 - Each described detail is in one of a bottle's headings, or is kept for its line. All that's kept for a shared line, apart from the vintages, is true of each of its bottles.
 - With `join_vintages`, any two bottles under one wine's heading that may share a line do.
-- Any two wines with the same groups and the same heading are reported together in `look_alike`, and no others are. Working out those groups and headings is only tested.
+- Given each wine's groups and heading, any two for which they're the same are reported together in `look_alike`, and no others are.
 - A range in the index, such as 5-7, covers just the pages that are cited.
 
-**Proved of the server:**
+These are proved of the server:
 - Every route needs a caller who's signed in, except for logging in and the health check.
 - No route lets anyone but the owner change a field or a template, or leaves a bottle without its wine. Both are also checked on every change.
-- If `OWNER_NAME` names an owner's account, every other owner is chosen for removal, and no staff are. If it names a staff member's, nobody is. Making or finding that account, keeping a refused name free, and removing the others for good before any request, are only tested.
-- A sale or a delivery changes that bottle's stock by exactly its amount, and no price or other bottle. It's refused just when there's no such bottle, or the stock would be below 0 or above 1,000,000. That's proved of the step that saves it. That it counts once, through retries, crashes and other sales, is only tested.
-- A sheet's row with an id is taken only if its stamp matches the bottle and its wine, stock aside. It changes the stock only if the stamp has the present stock too, and the present count of that stock's changes. That every change is counted, and that a stamp covers every value and is held against the right bottle as it is now, are only tested. That different values get different stamps rests on SHA-256.
-- A name and details that match one of the cellar's wines in the sheet's columns are found to be `ambiguous`, unless they match a wine exactly, and then they never are. That's proved of the step that finds them. Giving it the right wines and columns, and refusing the rows that have them, are only tested.
-- A sheet removes no wine or bottle, and changes nothing if a faulty row is found. Finding the faulty rows is only tested.
+- A sheet removes no wine or bottle, and changes nothing if a faulty row is found.
 
-**Where the proofs stop:**
-- They don't read the printed words. They know which bottles or heading a line stands for, and which price or term it was given. So it's only tested that a line prints each of its bottles' vintages, that headings, details and prices are written correctly, and that the printed index says what `index` does.
-- They take lines as the program wraps them. It's only tested that wrapping loses no word and wastes no line, so that a refusal asks for no more lines than it needs.
-- To the proofs, two values are the same only if they're spelled the same. Filters, groups, the index and `look_alike` rely on the tidying that makes d’Or into d'Or, which is only tested. It doesn't make Cœur into Coeur, or a dash (–) into a hyphen.
-- A line's width is proved as the sum of its words' and spaces' widths (src/list/columns.stet). That this is the width that the Unicode library gives the whole line is only tested.
-- They don't rule out a panic or running out of memory, and they take the store and the HTTP library on trust.
+These are proved of single steps in the server:
+- The step that chooses whom a start removes takes every other owner if the named account is an owner's, and nobody if it's a staff member's. It never takes staff.
+- The step that saves a sale or a delivery changes that bottle's stock by exactly its amount, and no price or other bottle. It refuses just when there's no such bottle, or the stock would be below 0 or above 1,000,000.
+- The step that reads a sheet's row with an id takes it only if its stamp matches the bottle and wine that the step was given, stock aside. It changes the stock only if the stamp has the present stock too, and the present count of that stock's changes. That different values get different stamps rests on SHA-256.
+- The step that finds `ambiguous` wines finds every name and details that match one of the cellar's wines in the sheet's columns, unless they match a wine exactly, and then it never does.
 
-**Checked at run time:** the quotas, on every change.
+## What's only tested
 
-**Only tested,** besides what's named above:
-- The order of a list, of a shared line's vintages, of the index and of `look_alike`. That a shared line's `bottle_id`, and a refusal, name its oldest bottle.
-- That a group stays together, that a wine's bottles in it are under one heading, and that details rise as high as they can.
-- That a list prints no field that its template didn't ask for, such as a cost or a supplier.
-- That a template without `join_vintages` prints the same text as before that setting existed.
-- That the routes save what was sent, pick the named template, and send the list or its refusal, with the right message and headers.
-- That a field in use can't be removed.
-- Signing in, and who may manage staff.
-- What a fetched sheet holds, with its ' marks, that reading removes just those, and that sending it back unedited changes nothing.
-- How a sent sheet's cells are read, that what's read is what's saved, and its counts, previews, query parameters and retries. That it's saved whole, through crashes and beside other requests.
+`stet test --scripts` runs the tests. Nothing below is proved.
 
-One test reads generated lists back from their printed text and holds them against the cellar, with filters, numbers and the owner's orderings. Another holds each customer's list against a plain record of what staff did, on a simulated server. The largest cellar is run through the real one. Generated sheets are held against a plain model of the rules, but none has been opened in a real spreadsheet.
+- **A list's words.** A line prints each of its bottles' vintages. Headings, details and prices are written correctly, and the printed index says what `index` does. A list prints no field that its template didn't ask for, such as a cost or a supplier.
+- **Wrapping.** It loses no word and wastes no line, so a refusal asks for no more lines than it needs. The proofs take a line's width as the sum of its words' and spaces' widths, and tests compare that with the width that the Unicode library gives the whole line.
+- **Order and grouping.** A list, a shared line's vintages, the index and `look_alike` are in the right order. A shared line's `bottle_id`, and a refusal, name its oldest bottle. A group stays together, a wine's bottles in it are under one heading, and details rise as high as they can. `look_alike` is given the right groups and headings.
+- **Tidying.** Values are tidied, so that d’Or becomes d'Or. Filters, groups, the index and `look_alike` rely on that, since to the proofs two values are the same only if they're spelled the same.
+- **Routes.** They save what was sent, pick the named template, and send the list or its refusal, with the right message and headers. A field that's in use can't be removed. The quotas hold, and are checked on every change.
+- **Accounts.** People can sign in and out, and only the owner manages staff. A start makes or finds the named account, keeps a refused name free, and removes the other owners for good before it answers a request.
+- **Stock.** A sale or a delivery counts once, through retries, crashes and other sales. Every change of a stock is counted for the stamps.
+- **Fetched sheets.** A sheet holds the cellar, with its ' marks, and reading removes just those. Sending it back unedited changes nothing. A stamp covers every value.
+- **Sent sheets.** Cells are read correctly, each stamp is held against the right bottle as it is now, and the faulty rows are found. The step that finds `ambiguous` wines is given the right wines and columns, and their rows are refused. What's read is what's saved, and it's saved whole, through crashes and beside other requests. Counts, previews, query parameters and retries work as described above.
+
+One test reads generated lists back from their printed text and holds them against the cellar, with filters, numbers and the owner's orderings. Another holds each customer's list against a plain record of what staff did, on a simulated server. The largest cellar is run through the real one. Generated sheets are held against plain models of the rules, but none has been opened in a real spreadsheet.
