@@ -64,7 +64,7 @@ test "a sheet that repeats an idempotency key gets its first reply, and a previe
   })
 }
 
-// The sheets below have no column for the region of the cellar's Vouvray, unless one is added.
+// This sheet has no column for the region of the cellar's Vouvray.
 const short_sheet = "name;vintage;size;stock;price.shop\nVouvray;2019;75 cl;6;30"
 const two_fields: Fields = [("producer", `{}`), ("region", `{}`)]
 
